@@ -1,6 +1,33 @@
 #!/bin/sh
-# Runs the built program, $PROGRAM, in an empty folder.
+# Runs the built program, $PROGRAM, in an empty folder, on awkward names and programs.
 set -eu
 
-printf 'a\nb\na\n' | "$PROGRAM" - 2> log
-grep -qx '2 items' log
+# expect_exit CODE COMMAND...: leaves what the command prints in the files out and log.
+expect_exit() {
+  expected=$1
+  shift
+  code=0
+  "$@" > out 2> log || code=$?
+  [ "$code" = "$expected" ] || { echo "$*: exited with $code: $(cat log)"; exit 1; }
+}
+
+mkdir photos
+for name in 'a b' '$(false)' "$(printf 'two\nlines')" "$(printf 'caf\351')"; do
+  echo photo > "photos/$name"
+done
+find photos -type f -print0 > list
+expect_exit 0 "$PROGRAM" --null list sh -c 'echo "$(cat "$1")"' job
+[ "$(grep -c photo out)" = 4 ]
+
+# A job can't read the runner's input.
+echo 'photos/a b' > list
+echo secret | expect_exit 0 "$PROGRAM" list sh -c cat
+[ ! -s out ]
+
+expect_exit 1 "$PROGRAM" list sh -c 'kill -9 $$'
+grep -q 'killed by signal 9' log
+
+# A line that's too long to be an argument fails alone.
+{ head -c 3000000 /dev/zero | tr '\0' x; echo; echo 'photos/a b'; } > list
+expect_exit 1 "$PROGRAM" --start 1 list cat
+grep -q 'done: 1 succeeded, 1 failed' log
