@@ -4,6 +4,9 @@ import exec
 import system
 import ./queue { Item }
 
+// How long an aborted job has between SIGTERM and SIGKILL.
+const abort_grace = 3s
+
 // What the user asked to run. An item's path goes after the arguments.
 pub data Recipe { program: Text, arguments: List<Text> }
 
@@ -26,7 +29,8 @@ pub fn Jobs.launch(edit self, item: Item) {
 
   // In a group of its own, a job doesn't get the terminal's Ctrl-C.
   options = exec.Start { output: :inherit, error: :inherit, group: :new_group }
-  if not @processes.add(Job { item }, exec.start(command, options)) {
+  stop = exec.StopOptions { grace: abort_grace }
+  if not @processes.add(Job { item }, exec.start(command, options), stop: stop) {
     panic("an item was launched twice")
   }
 }
@@ -38,6 +42,9 @@ pub fn Jobs.next_ended(edit self) -> (Job, Outcome)? {
   :exited(job, result) = try @processes.next() else panic("jobs have no pipes")
   (job, outcome_of(result.status))
 }
+
+// Ends every job, finished or not.
+pub fn Jobs.abort(edit self) { @processes.stop_all() }
 
 fn outcome_of(status: exec.ExitStatus) -> Outcome {
   match status {

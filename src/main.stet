@@ -37,5 +37,6 @@ fn main() -> u8 {
   summary = runner.run(items, recipe, options.start)
   Log.line("done: {summary.succeeded} succeeded, {summary.failed} failed")
   if summary.resume_at is some(line) { Log.line("not launched: line {line} of the list onward") }
+  if summary.signal is some(signal) { Signals.exit_with_signal(signal) }
   if summary.failed > 0 { 1 } else { 0 }
 }

@@ -1,6 +1,6 @@
 // These tests run the real main on a simulated machine.
 import exec { Script }
-import server/scenarios { CommandResult, run_command }
+import server/scenarios { CommandResult, run_command, start_command, wait }
 
 with scenarios
 
@@ -58,5 +58,32 @@ test "a bad list or a missing program is refused before anything runs" {
       == CommandResult { exit_code: 2, stderr: "rush: can't run absent: no such file or folder\n" }
     expect run_command("list").exit_code == 2
     expect launches().is_empty()
+  })
+}
+
+test "a signal lets the running jobs finish, and says where to resume" {
+  with_tool(() => {
+    process = start_command("--start 2 list prepare")
+    wait(500ms)
+    process.signal(:term)
+    expect process.wait_for_exit(1m) == 143
+    expect launches() == ["prepare a", "prepare b"] and Exec.signals.is_empty()
+    expect process.stderr().contains("done: 2 succeeded, 0 failed\n")
+    expect process.stderr().ends_with("not launched: line 3 of the list onward\n")
+  })
+}
+
+test "a second signal ends the running jobs, unless it's a hangup" {
+  is_hangup = each(false, true)
+  with_tool(() => {
+    process = start_command("--start 2 list prepare")
+    for _ in 0..2 {
+      wait(200ms)
+      process.signal(if is_hangup { :hup } else { :int })
+    }
+
+    expect process.wait_for_exit(1m) == if is_hangup { 129 } else { 130 }
+    expect process.stderr()
+      .contains(if is_hangup { "2 succeeded, 0 failed" } else { "0 succeeded, 2 failed" })
   })
 }
