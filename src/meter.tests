@@ -1,0 +1,49 @@
+// Has `busy` workers each complete 1,000 bytes every `job_time`, all at the same moments.
+fn measure_waves(take meter: Meter, busy: Int, job_time: Duration) -> Measurement {
+  var now = Clock.monotonic()
+  loop {
+    now += job_time
+    for _ in 0..busy { meter.record(now - job_time, now, 1000) }
+    if meter.read(now) is some(measurement) { return measurement }
+  }
+}
+
+test "the throughput is exact, however the waves of jobs fit the window" {
+  size = each(1, 2, 7, 40)
+  job_time = each(30ms, 900ms, 4s, 1h)
+  measurement = measure_waves(Meter(size, 0, 10s), size, job_time)
+  expect measurement.throughput == size * 1000 * (1h / job_time)
+  expect measurement.length >= 10s and measurement.jobs >= max(8, 2 * size)
+}
+
+test "a worker that's stuck on one job adds nothing" {
+  expect measure_waves(Meter(4, 0, 10s), 3, 1s).throughput == 3 * 1000 * 3600
+}
+
+test "the jobs of an earlier, larger pool aren't counted" {
+  var meter = Meter(2, 5, 10s)
+  now = Clock.monotonic()
+  for left in reverse 0..5 { meter.record(now - 1m, now - 1s * left, 1_000_000) }
+  expect measure_waves(meter, 2, 1s).throughput == 2 * 1000 * 3600
+}
+
+test "a job that began before the window counts for its part inside" {
+  var meter = Meter(2, 0, 8s)
+  opened = Clock.monotonic()
+  for second in -1..=8 {
+    meter.record(opened + 1s * (second - 1), opened + 1s * second, 1000)
+  }
+
+  meter.record(opened - 92s, opened + 8s, 100_000)
+  expect meter.read(opened + 8s)?.throughput == 2 * 1000 * 3600
+}
+
+test "the largest files at the greatest speed don't overflow" {
+  var meter = Meter(1, 0, 1us)
+  start = Clock.monotonic()
+  for tick in 0..9 {
+    meter.record(start + 1us * tick, start + 1us * (tick + 1), Int.max_value())
+  }
+
+  expect meter.read(start + 9us)?.throughput == i128(Int.max_value()) * 3_600_000_000
+}
