@@ -4,11 +4,12 @@
 // which is more than a slightly larger pool gains. So this divides them by the worker time that
 // they took, and multiplies by the number of workers (Little's law).
 import ./pool { Workers }
+import ./scheduler { Waits }
 
 // In bytes an hour, so that slow jobs on small files don't round to nothing.
 pub type Throughput = i128 where it >= 0
 
-pub data Measurement { throughput: Throughput, jobs: Int, length: Duration }
+pub data Measurement { throughput: Throughput, waits: Waits?, jobs: Int, length: Duration }
 
 // A window stays open until this many jobs have ended in it, and two for each worker.
 const min_jobs = 8
@@ -57,8 +58,10 @@ fn Window.record(edit self, started: MonotonicTime, ended: MonotonicTime, bytes:
   @worker_time += inside
 }
 
+pub fn Meter.is_settling(self) -> Bool { @stage is :settling(_) }
+
 // Returns none until the window has seen enough.
-pub fn Meter.read(self, now: MonotonicTime) -> Measurement? {
+pub fn Meter.read(self, now: MonotonicTime, waits: Waits? = none) -> Measurement? {
   :open(window) = @stage else return none
   length = now - window.opened
   if length < @min_length or window.jobs < max(min_jobs, 2 * @size) { return none }
@@ -66,5 +69,5 @@ pub fn Meter.read(self, now: MonotonicTime) -> Measurement? {
   // A straggler held a worker throughout, and completed nothing.
   worker_time = window.worker_time + length * window.stragglers
   throughput = window.scaled_bytes * @size / worker_time.micros()
-  Measurement { throughput, jobs: window.jobs, length }
+  Measurement { throughput, waits, jobs: window.jobs, length }
 }

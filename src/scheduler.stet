@@ -1,0 +1,98 @@
+// Reads from /proc what the jobs are waiting for.
+import io
+
+// Percentages of the time that jobs were watched. `queueing` adds up all of a job's threads, so it
+// can pass 100.
+pub data Waits { queueing: Size, storage: Size }
+
+// The first process of a running job.
+pub data Root { pid: Int, started: MonotonicTime }
+
+// `queued` is how long the thread has waited for a processor, in all its life.
+data Thread { id: Int, state: u8, queued: Duration, children: List<Int> }
+
+type Malformed {}
+
+Malformed is Shown {
+  fn text(self) -> LogLine { "a file in /proc has an unexpected layout" }
+}
+
+pub type Sampler {
+  sampled_at: MonotonicTime = MonotonicTime.distant_past(),
+  queued_by_thread: Map<Int, Duration> = Map(),
+  totals: Totals = Totals {},
+}
+
+data Totals { watched: Duration = 0s, queued: Duration = 0s, on_storage: Duration = 0s }
+
+pub fn Sampler.new() -> Sampler { Sampler {} }
+
+// Looks at every thread of these jobs, and of the processes that they started.
+pub fn Sampler.sample(edit self, roots: [Root], now: MonotonicTime) {
+  var queued_by_thread = Map<Int, Duration>(), totals = @totals
+  for root in roots {
+    threads = read_tree(root.pid)
+    if threads.is_empty() { continue }
+    span = now - max(root.started, @sampled_at)
+    totals.watched += span
+    if is_waiting_on_storage(threads) { totals.on_storage += span }
+    for thread in threads {
+      totals.queued += match @queued_by_thread.get(thread.id) {
+        some(earlier) if earlier <= thread.queued => thread.queued - earlier
+        else => thread.queued  // The thread is new, though its id may have been used before.
+      }
+
+      queued_by_thread[thread.id] = thread.queued
+    }
+  }
+
+  self = Sampler { sampled_at: now, queued_by_thread, totals }
+}
+
+// Returns what was seen since the last `reset`, or none if no job was.
+pub fn Sampler.waits(self) -> Waits? {
+  Totals { watched, queued, on_storage } = @totals
+  if watched == 0s { return none }
+  Waits { queueing: queued * 100 / watched, storage: on_storage * 100 / watched }
+}
+
+pub fn Sampler.reset(edit self) { @totals = Totals {} }
+
+// State D is a wait for storage, but also a shell's wait for a child that it's starting. That child
+// is in state R.
+fn is_waiting_on_storage(threads: [Thread]) -> Bool {
+  threads.any(thread => thread.state == 'D') and not threads.any(thread => thread.state == 'R')
+}
+
+fn read_tree(root: Int) -> List<Thread> {
+  var threads = List<Thread>(), pending: List<Int> = [root]
+  while pending.pop() is some(pid) {
+    // A process or a thread may end between any two of these reads.
+    names = io.list_names("/proc/{pid}/task") catch io.Error { reason: :missing, .. } { continue }
+    for name in names {
+      id = name.to_int() else fail Malformed {}
+      thread = read_thread(pid, id) catch io.Error { reason: :missing, .. } { continue }
+      pending.extend(thread.children)
+      threads.push(thread)
+    }
+  }
+
+  threads
+}
+
+fn read_thread(pid: Int, id: Int) -> Thread {
+  folder: Path = "/proc/{pid}/task/{id}"
+  stat = io.read("{folder}/stat")
+  schedstat = io.read("{folder}/schedstat")
+  parse_thread(id, stat, schedstat, io.read("{folder}/children")) else fail Malformed {}
+}
+
+fn parse_thread(id: Int, stat: [u8], schedstat: [u8], child_list: [u8]) -> Thread? {
+  // The state follows the program's name, which is in parentheses and may hold any byte.
+  (_, some(fields)) = stat.cut_last(')') else return none
+  state = try fields.trim_start().first()
+  nanoseconds = try (try schedstat.words().get(1)).to_u64()
+  var children = List<Int>()
+  for word in child_list.words() { children.push(try word.to_int()) }
+  Thread { id, state, queued: Int(nanoseconds / 1000) * 1us, children }
+}
