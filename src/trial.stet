@@ -1,0 +1,67 @@
+// What one experiment shows: a measurement at another size, between two at the usual size.
+import ./meter { Measurement, Throughput }
+import ./pool { Workers }
+
+pub type Percent = Int where 0 <= it <= 100
+
+pub data Trial {
+  baseline_size: Workers,
+  size: Workers,
+  opening: Measurement,
+  during: Measurement,
+  closing: Measurement,
+}
+
+pub type Flaw = no_bytes | throughput_moved | queueing_moved | storage_moved
+pub type Bottleneck = processors | storage
+
+// In percentage points. The waits are sampled, so they're rougher than the throughput.
+const max_wait_drift = 20
+
+// Whether they differ by no more than `drift` percent of the larger.
+pub fn agree(a: Throughput, b: Throughput, drift: Percent) -> Bool {
+  (max(a, b) - min(a, b)) * 100 <= max(a, b) * drift
+}
+
+// Returns why the trial has to be discarded, if it does.
+pub fn Trial.flaw(self, drift: Percent) -> Flaw? {
+  claim (result is none) == @has_steady_baselines(drift)
+
+  if @opening.throughput == 0 or @closing.throughput == 0 { return :no_bytes }
+  if not agree(@opening.throughput, @closing.throughput, drift) { return :throughput_moved }
+  if @opening.waits is some(first) and @closing.waits is some(second) {
+    if (first.queueing - second.queueing).abs() > max_wait_drift { return :queueing_moved }
+    if (first.storage - second.storage).abs() > max_wait_drift { return :storage_moved }
+  }
+
+  none
+}
+
+pub spec fn Trial.has_steady_baselines(self, drift: Int) -> Bool {
+  keeps_up_with(@opening, @closing, drift) and keeps_up_with(@closing, @opening, drift)
+}
+
+spec fn keeps_up_with(one: Measurement, other: Measurement, drift: Int) -> Bool {
+  one.throughput > 0
+    and one.throughput * 100 >= other.throughput * (100 - drift)
+    and if one.waits is some(mine) and other.waits is some(theirs) {
+      mine.queueing + 20 >= theirs.queueing and mine.storage + 20 >= theirs.storage
+    } else {
+      true
+    }
+}
+
+pub fn Trial.baseline(self) -> Throughput { (@opening.throughput + @closing.throughput) / 2 }
+
+// Returns what took up most of the workers that the trial added, if the readings show that.
+pub fn Trial.bottleneck(self) -> Bottleneck? {
+  usual = try @opening.waits
+  tried = try @during.waits
+
+  // These are in hundredths of a worker.
+  added = (@size - @baseline_size) * 100
+  queueing = tried.queueing * @size - usual.queueing * @baseline_size
+  storage = tried.storage * @size - usual.storage * @baseline_size
+  if added <= 0 or max(queueing, storage) * 2 < added { return none }
+  if queueing > storage { :processors } else { :storage }
+}
