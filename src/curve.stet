@@ -1,0 +1,49 @@
+// The throughput that was last observed at each pool size, and which size to keep.
+import ./meter { Throughput }
+import ./pool { Workers }
+import ./trial { Percent }
+
+pub data Point { size: Workers, throughput: Throughput }
+
+pub type Curve { pub readonly points: List<Point> = [] }
+
+pub data Choice { kept: Point, best: Point }
+
+pub fn Curve.new() -> Curve { Curve {} }
+
+pub fn Curve.at(self, size: Workers) -> Throughput? {
+  @points.first_where(point => point.size == size)?.throughput
+}
+
+pub fn Curve.record(edit self, observed: Point) {
+  claim @points == (old @points).filter(point => point.size != observed.size) + [observed]
+
+  @points.retain(point => point.size != observed.size)
+  @points.push(observed)
+}
+
+// Each size is compared with the best, and not with its neighbor. Otherwise the pool could slide a
+// long way down, by steps that each lose only a little.
+pub fn Curve.choose(self, tolerance: Percent) -> Choice {
+  require not @points.is_empty()
+  claim @is_smallest_near_best(result.kept, tolerance)
+
+  best = @points.max_by(point => point.throughput) else panic("there's a point")
+  near = @points.filter(
+    point => (best.throughput - point.throughput) * 100 <= best.throughput * tolerance
+  )
+  kept = near.min_by(point => point.size) else panic("the best is near itself")
+  Choice { kept, best }
+}
+
+pub spec fn Curve.is_smallest_near_best(self, kept: Point, tolerance: Int) -> Bool {
+  @points.has(kept) and @is_near_best(kept, tolerance) and every point in @points {
+    point.size >= kept.size or not @is_near_best(point, tolerance)
+  }
+}
+
+spec fn Curve.is_near_best(self, point: Point, tolerance: Int) -> Bool {
+  every other in @points {
+    point.throughput * 100 >= other.throughput * (100 - tolerance)
+  }
+}
