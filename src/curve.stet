@@ -1,4 +1,4 @@
-// The throughput that was last observed at each pool size, and which size to keep.
+// The throughput that has been observed at each pool size, and which size to keep.
 import ./meter { Throughput }
 import ./pool { Workers }
 import ./trial { Percent }
@@ -15,11 +15,21 @@ pub fn Curve.at(self, size: Workers) -> Throughput? {
   @points.first_where(point => point.size == size)?.throughput
 }
 
-pub fn Curve.record(edit self, observed: Point) {
-  claim @points == (old @points).filter(point => point.size != observed.size) + [observed]
+pub fn Curve.record(edit self, size: Workers, throughput: Throughput) {
+  claim @points
+    == (old @points).filter(point => point.size != size) + [(old self).averaged(size, throughput)]
 
-  @points.retain(point => point.size != observed.size)
-  @points.push(observed)
+  updated = @averaged(size, throughput)
+  @points.retain(point => point.size != size)
+  @points.push(updated)
+}
+
+// A new observation counts for half. Taken alone, lucky ones would walk the pool up a plateau.
+pub fn Curve.averaged(self, size: Workers, latest: Throughput) -> Point {
+  Point {
+    size,
+    throughput: if @at(size) is some(earlier) { (earlier + latest) / 2 } else { latest },
+  }
 }
 
 // Each size is compared with the best, and not with its neighbor. Otherwise the pool could slide a

@@ -1,6 +1,6 @@
 fn kept_of(observations: [(Workers, Throughput)], tolerance: Percent = 5) -> Workers {
   var curve = Curve()
-  for (size, throughput) in observations { curve.record(Point { size, throughput }) }
+  for (size, throughput) in observations { curve.record(size, throughput) }
   curve.choose(tolerance).kept.size
 }
 
@@ -14,6 +14,8 @@ test "small losses don't add up" {
   expect kept_of([(8, 1000), (7, 970), (6, 940), (5, 910)]) == 7
 }
 
-test "a new observation replaces a lucky one" {
-  expect kept_of([(4, 1000), (5, 2000), (5, 1010)]) == 4
+test "the observations at a size are averaged, so a lucky one fades" {
+  expect kept_of([(4, 1000), (5, 1000), (5, 1100)]) == 4
+  expect kept_of([(4, 1000), (5, 1200), (5, 1000)]) == 5
+  expect kept_of([(4, 1000), (5, 1200), (5, 1000), (5, 1000)]) == 4
 }

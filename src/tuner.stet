@@ -1,0 +1,200 @@
+// Decides the pool's size, by a cycle of baseline, trial and baseline again. It's given
+// measurements, and knows nothing of processes or clocks.
+import ./curve { Choice, Curve, Point }
+import ./meter { Measurement }
+import ./pool { Workers }
+import ./scheduler { Waits }
+import ./trial { Flaw, Percent, Trial }
+
+pub data Policy {
+  min: Workers,
+  max: Workers,
+  tolerance: Percent,
+  drift: Percent,
+  max_queueing: Size,
+} where min <= max
+
+pub fn Policy.allows(self, size: Int) -> Bool { @min <= size <= @max }
+
+pub type Phase =
+  | baseline
+  | holding(Obstacle)  // It's taking another baseline, since there was nothing to try.
+  | trying(size: Workers, opening: Measurement)
+  | returning(size: Workers, opening: Measurement, during: Measurement)
+
+pub type Obstacle = bounds | queueing
+
+pub type Verdict = discarded(Trial, Flaw) | accepted(Trial, Choice, has_load_changed: Bool)
+
+type Direction = smaller | larger
+
+pub type Tuner {
+  pub readonly policy: Policy,
+  pub readonly kept: Workers,
+  pub readonly phase: Phase = :baseline,
+  curve: Curve,
+  // Which way to try next. With none, the scheduler's readings decide.
+  direction: Direction? = none,
+  // Counts the trials that have left the size alone, round and round, to vary the step.
+  misses: Misses = 0,
+}
+  claim @policy.allows(@kept)
+  claim every point in @curve.points { @policy.allows(point.size) }
+  claim if @phase is :trying(size, _) | :returning(size, _, _) {
+    @policy.allows(size) and size != @kept
+  }
+
+// A step is a quarter of the pool, to cover ground. When that has missed both ways it's an eighth,
+// and then a sixteenth, to find the exact size.
+const step_divisors = [4, 4, 8, 8, 16, 16]
+type Misses = Int where 0 <= it < 6
+
+// With this much queueing, in percent, a smaller pool is the better guess.
+const notable_queueing = 20
+
+// A trial is given this many times as long as its baseline took.
+const patience = 10
+
+pub fn Tuner.new(policy: Policy, start: Workers) -> Tuner {
+  require policy.allows(start)
+
+  Tuner { policy, kept: start, curve: Curve() }
+}
+
+// The size that the pool should have now.
+pub fn Tuner.size(self) -> Workers {
+  claim @policy.min <= result <= @policy.max
+
+  if @phase is :trying(size, _) { size } else { @kept }
+}
+
+// Takes a measurement at the current size. There's a verdict if that completes a trial.
+pub fn Tuner.observe(edit self, measured: Measurement) -> Verdict? {
+  claim @policy == old @policy
+
+  // A trial is followed by a return to the earlier size, and only that by a verdict.
+  claim if @phase is :trying(_, opening) { opening == measured and @kept == (old self).size() }
+  claim if old @phase is :trying(size, opening) {
+    @size() == old @kept and @phase == :returning(size, opening, measured)
+  }
+
+  claim if old @phase is :returning(size, opening, during) {
+    result is some(:discarded(judged, _) | :accepted(judged, _, _))
+      and judged == Trial { baseline_size: old @kept, size, opening, during, closing: measured }
+      and (result is some(:accepted(_, _, _))) == judged.has_steady_baselines(@policy.drift)
+  } else {
+    result is none
+  }
+
+  // Only an accepted trial changes the size that's kept, or what has been observed.
+  claim if result is some(:accepted(_, choice, _)) {
+    @kept == choice.kept.size and @curve.is_smallest_near_best(choice.kept, @policy.tolerance)
+  } else {
+    @kept == old @kept and @curve == old @curve
+  }
+
+  // It adds its two observations, and the others are kept unless the load has changed.
+  claim if result is some(:accepted(judged, _, false)) {
+    @curve.points.has((old @curve).averaged(judged.baseline_size, judged.baseline()))
+      and @curve.points.has((old @curve).averaged(judged.size, judged.during.throughput))
+      and every point in old @curve.points {
+        point.size == judged.baseline_size or point.size == judged.size or @curve.points.has(point)
+      }
+  }
+
+  claim if result is some(:accepted(judged, _, true)) {
+    @curve.points == [
+      Point { size: judged.baseline_size, throughput: judged.baseline() },
+      Point { size: judged.size, throughput: judged.during.throughput },
+    ]
+  }
+
+  match @phase {
+    :baseline | :holding(_) => @phase = @plan(measured)
+    :trying(size, opening) => @phase = :returning(size, opening, measured)
+    :returning(size, opening, during) => {
+      return @conclude(Trial { baseline_size: @kept, size, opening, during, closing: measured })
+    }
+  }
+
+  none
+}
+
+// Gives up a trial that has gone on too long, and returns its size. Otherwise a few stuck jobs
+// could fill a smaller pool, and hold up the queue for good.
+pub fn Tuner.abandon_if_overdue(edit self, elapsed: Duration) -> Workers? {
+  claim @policy == old @policy and @kept == old @kept and @curve == old @curve
+
+  :trying(size, opening) = @phase else return none
+  if elapsed <= opening.length * patience { return none }
+  @note_miss(size)
+  @phase = :baseline
+  size
+}
+
+fn Tuner.conclude(edit self, finished: Trial) -> Verdict {
+  require @policy.allows(finished.size) and finished.baseline_size == @kept
+
+  if finished.flaw(@policy.drift) is some(flaw) {
+    @phase = @plan(finished.closing)
+    return :discarded(finished, flaw)
+  }
+
+  // What was observed under another load says nothing about this one.
+  has_load_changed = @curve.at(@kept) is some(earlier)
+    and not trial.agree(earlier, finished.baseline(), @policy.drift)
+  if has_load_changed { @curve = Curve() }
+  @curve.record(@kept, finished.baseline())
+  @curve.record(finished.size, finished.during.throughput)
+
+  choice = @curve.choose(@policy.tolerance)
+  if choice.kept.size == @kept {
+    @note_miss(finished.size)
+    @phase = @plan(finished.closing)
+  } else {
+    @direction = if choice.kept.size > @kept { :larger } else { :smaller }
+    @misses = 0
+    @phase = :baseline
+    @kept = choice.kept.size
+  }
+
+  :accepted(finished, choice, has_load_changed)
+}
+
+fn Tuner.note_miss(edit self, tried: Workers) {
+  @direction = if tried > @kept { :smaller } else { :larger }
+  @misses = (@misses + 1) % step_divisors.size
+}
+
+// Chooses what follows a baseline.
+fn Tuner.plan(self, baseline: Measurement) -> Phase {
+  claim if result is :trying(size, _) {
+    (size - @kept).abs() <= max(1, @kept / 4)
+      and (size < @kept
+        or not (baseline.waits is some(waits) and waits.queueing > @policy.max_queueing))
+  }
+
+  // Once the processors are this crowded, more workers only gain what the machine's other work
+  // loses.
+  is_crowded = baseline.waits is some(waits) and waits.queueing > @policy.max_queueing
+  can_grow = @kept < @policy.max and not is_crowded
+  can_shrink = @kept > @policy.min
+  direction = @direction else suggested_by(baseline.waits)
+  step = max(1, @kept / step_divisors[@misses])
+  if can_grow and (direction is :larger or not can_shrink) {
+    :trying(min(@kept + step, @policy.max), baseline)
+  } else if can_shrink {
+    :trying(max(@kept - step, @policy.min), baseline)
+  } else {
+    :holding(if @kept < @policy.max { :queueing } else { :bounds })
+  }
+}
+
+// Jobs that wait on storage leave the processors free for more jobs, and jobs that queue don't.
+fn suggested_by(waits: Waits?) -> Direction {
+  if waits is some(seen) and seen.queueing >= max(notable_queueing, seen.storage) {
+    :smaller
+  } else {
+    :larger
+  }
+}

@@ -1,0 +1,90 @@
+import random
+
+const usual = Policy { min: 1, max: 100, tolerance: 5, drift: 10, max_queueing: 50 }
+
+fn measured(throughput: Int, waits: Waits? = none) -> Measurement {
+  Measurement { throughput, waits, jobs: 8, length: 10s }
+}
+
+// A machine on which each worker adds as much as the last, up to `knee`, and then costs a little.
+fn throughput_at(size: Int, knee: Int) -> Int { 1000 * min(size, knee) - 5 * max(size - knee, 0) }
+
+fn run_on_machine(edit tuner: Tuner, knee: Int, windows: Int = 150) {
+  for _ in 0..windows {
+    _ = tuner.observe(measured(throughput_at(tuner.size(), knee)))
+  }
+}
+
+test "it returns to the earlier size before it keeps a better one" {
+  var tuner = Tuner(usual, 2), sizes = List<Int>()
+  for _ in 0..9 {
+    sizes.push(tuner.size())
+    run_on_machine(edit tuner, 3, 1)
+  }
+
+  expect sizes == [2, 3, 2, 3, 4, 3, 2, 3, 4]
+}
+
+test "from any start, it settles on the smallest pool within 5% of the best" {
+  (knee, smallest) = each((1, 1), (4, 4), (13, 13), (20, 19), (30, 29))
+  var tuner = Tuner(usual, each(1, 7, 100))
+  run_on_machine(edit tuner, knee)
+  for _ in 0..50 {
+    run_on_machine(edit tuner, knee, 1)
+    expect tuner.kept == smallest
+  }
+}
+
+test "it follows the background load as that comes and goes" {
+  var tuner = Tuner(usual, 4)
+  for knee in [12, 3, 16, 15, 8] {
+    run_on_machine(edit tuner, knee, each(60, 61))
+    expect tuner.kept == knee
+  }
+}
+
+test "with measurements that are off by up to 8%, it stays close" {
+  var tuner = Tuner(usual, 8), rng = random.new(each(1, 2, 3, 4, 5)), workers = 0, work = 0
+  for _ in 0..2000 {
+    exact = throughput_at(tuner.size(), 8)
+    workers += tuner.size()
+    work += exact
+    _ = tuner.observe(measured(exact * (92 + rng.below(17)) / 100))
+  }
+
+  expect workers <= 2000 * 10 and work >= 2000 * 8000 * 90 / 100
+}
+
+test "a gain that came from the load easing is discarded, and the trial is repeated" {
+  var tuner = Tuner(usual, 4)
+  for throughput in [1000, 2000] { expect tuner.observe(measured(throughput)) is none }
+  expect tuner.observe(measured(2000)) is some(:discarded(_, :throughput_moved))
+  expect tuner.kept == 4 and tuner.size() == 5
+}
+
+test "the scheduler's readings choose the first trial" {
+  (queueing, storage, size) = each((0, 0, 10), (30, 0, 6), (30, 60, 10), (51, 60, 6))
+  var tuner = Tuner(usual, 8)
+  _ = tuner.observe(measured(1000, Waits { queueing, storage }))
+  expect tuner.size() == size
+}
+
+test "it holds when there's nothing to try, until there is" {
+  var fixed = Tuner(Policy { ..usual, max: 1 }, 1), crowded = Tuner(usual, 1)
+  _ = fixed.observe(measured(1000))
+  expect fixed.phase == :holding(:bounds)
+  _ = crowded.observe(measured(1000, Waits { queueing: 51, storage: 0 }))
+  expect crowded.phase == :holding(:queueing)
+  _ = crowded.observe(measured(1000, Waits { queueing: 50, storage: 0 }))
+  expect crowded.size() == 2
+}
+
+test "a trial that doesn't end is abandoned, and the next goes the other way" {
+  var tuner = Tuner(usual, 4)
+  expect tuner.abandon_if_overdue(1h) is none
+  _ = tuner.observe(measured(1000))
+  expect tuner.abandon_if_overdue(100s) is none
+  expect tuner.abandon_if_overdue(101s) == 5 and tuner.size() == 4
+  _ = tuner.observe(measured(1000))
+  expect tuner.size() == 3
+}
