@@ -1,8 +1,11 @@
 // The child processes that do the work.
 import children
 import exec
+import io
 import system
 import ./queue { Item }
+import ./report { log }
+import ./scheduler { Root }
 
 // How long an aborted job has between SIGTERM and SIGKILL.
 const abort_grace = 3s
@@ -10,12 +13,16 @@ const abort_grace = 3s
 // What the user asked to run. An item's path goes after the arguments.
 pub data Recipe { program: Text, arguments: List<Text> }
 
-pub data Job { item: Item }
+pub data Job { item: Item, bytes: Int, started: MonotonicTime }
 
 // `unstarted` is no fault of the item's, and would probably happen to the next one too.
 pub type Outcome = succeeded | failed(LogLine) | unstarted(LogLine)
 
-pub type Jobs { recipe: Recipe, processes: children.Children<Job> }
+pub type Jobs {
+  recipe: Recipe,
+  processes: children.Children<Job>,
+  roots_by_line: Map<Int, Root> = Map(),
+}
 
 pub fn Recipe.check_exists(self) { exec.check_exists(exec.any_program(@program, @arguments)) }
 
@@ -23,23 +30,41 @@ pub fn Jobs.new(recipe: Recipe) -> Jobs {
   Jobs { recipe, processes: children.Children<Job>.new(max_queued_bytes: 0) }
 }
 
-pub fn Jobs.launch(edit self, item: Item) {
+pub fn Jobs.launch(edit self, item: Item, now: MonotonicTime) {
   path = system.any_path(item.name)
+
+  // The size is taken first, since the job may replace or remove its file. One that can't be
+  // found is still launched, since that's for the user's program to judge.
+  bytes = size_of(path) catch e {
+    log("warning: counting no bytes for {e}")
+    0
+  }
+
+  job = Job { item, bytes, started: now }
   command = exec.any_program(@recipe.program, @recipe.arguments + [exec.path_argument(path)])
 
   // In a group of its own, a job doesn't get the terminal's Ctrl-C.
   options = exec.Start { output: :inherit, error: :inherit, group: :new_group }
   stop = exec.StopOptions { grace: abort_grace }
-  if not @processes.add(Job { item }, exec.start(command, options), stop: stop) {
+  if not @processes.add(job, exec.start(command, options), stop: stop) {
     panic("an item was launched twice")
   }
+
+  if @processes.child(job) is some(child) {
+    @roots_by_line[item.line] = Root { pid: Exec.pid(child), started: now }
+  }
 }
+
+fn size_of(path: Path) -> Int { io.stat(path)?.size else fail io.error(path, :missing) }
+
+pub fn Jobs.roots(self) -> List<Root> { @roots_by_line.values() }
 
 // Waits until a job has ended. It's safe to cancel.
 pub fn Jobs.wait(edit self) { @processes.wait() }
 
 pub fn Jobs.next_ended(edit self) -> (Job, Outcome)? {
   :exited(job, result) = try @processes.next() else panic("jobs have no pipes")
+  @roots_by_line.swap_remove(job.item.line)
   (job, outcome_of(result.status))
 }
 

@@ -1,20 +1,60 @@
 // rush [OPTION...] LIST PROGRAM [ARGUMENT...]
 import cli
 import io
+import unix
 import ./jobs { Recipe }
 import ./pool { Workers }
 import ./queue
-import ./runner
+import ./report { log }
+import ./runner { Tuning }
+import ./trial { Percent }
+import ./tuner { Policy }
 
-// Runs PROGRAM once for each file in LIST, with the file's path as its last argument.
+// Runs PROGRAM once for each file in LIST, with the file's path as its last argument, and finds by
+// experiment how many to run at once.
 data Options {
-  list: cli.FileOrDash,  // a file with one path on each line, or - for standard input
-  command: cli.Rest,     // the program and its first arguments
-  null: Bool,            // the paths end with NUL, as from find -print0
-  start: Workers = 1,    // how many workers to start with
+  list: cli.FileOrDash,     // a file with one path on each line, or - for standard input
+  command: cli.Rest,        // the program and its first arguments
+  null: Bool,               // the paths end with NUL, as from find -print0
+  min: Workers = 1,         // the fewest workers
+  max: Workers?,            // the most workers (default: four for each processor)
+  start: Workers?,          // how many workers to start with (default: one for each processor)
+  window: Window = 10s,     // the least time that a measurement takes
+  tolerance: Percent = 5,   // how far below the best throughput is still near it
+  drift: Percent = 10,      // how far a trial's two baselines may differ in throughput
+  max_queueing: Size = 50,  // try no larger pool while jobs queue for processors more than this
 }
 
-Options is cli.Cli { list as "LIST", command as "PROGRAM", null as "-0 --null" }
+Options is cli.Cli {
+  list as "LIST"
+  command as "PROGRAM"
+  null as "-0 --null"
+  tolerance as "--tolerance PERCENT"
+  drift as "--drift PERCENT"
+  max_queueing as "--max-queueing PERCENT"
+}
+
+type Window = Duration where it > 0s, "has to be longer than 0s"
+
+// A default gives way to the sizes that the user did choose.
+fn Options.tuning(self, processors: Workers) -> Tuning {
+  most = @max else max(4 * processors, max(@min, @start else 1))
+  if most < @min { fail cli.invalid("rush", "--min is above --max") }
+  policy = Policy {
+    min: @min,
+    max: most,
+    tolerance: @tolerance,
+    drift: @drift,
+    max_queueing: @max_queueing,
+  }
+
+  start = @start else processors.clamp(@min, most)
+  if not policy.allows(start) {
+    fail cli.invalid("rush", "--start is outside --min and --max")
+  }
+
+  Tuning { policy, start, window: @window }
+}
 
 fn read_items(options: Options) -> List<queue.Item> {
   list = io.reader_or_stdin(options.list.path()).read_all()
@@ -23,6 +63,7 @@ fn read_items(options: Options) -> List<queue.Item> {
 
 fn main() -> u8 {
   options = cli.read<Options>("rush") catch e { return cli.report(e) }
+  tuning = options.tuning(Process.cpu_count()) catch e { return cli.report(e) }
   words = options.command.texts()
   program = words.first() else return cli.report(cli.invalid("rush", "PROGRAM is needed"))
   recipe = Recipe { program, arguments: words[1..] }
@@ -34,9 +75,9 @@ fn main() -> u8 {
     }
   }
 
-  summary = runner.run(items, recipe, options.start)
-  Log.line("done: {summary.succeeded} succeeded, {summary.failed} failed")
-  if summary.resume_at is some(line) { Log.line("not launched: line {line} of the list onward") }
+  summary = runner.run(items, recipe, tuning)
+  log("done: {summary.succeeded} succeeded, {summary.failed} failed")
+  if summary.resume_at is some(line) { log("not launched: line {line} of the list onward") }
   if summary.signal is some(signal) { Signals.exit_with_signal(signal) }
   if summary.failed > 0 { 1 } else { 0 }
 }

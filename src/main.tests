@@ -1,6 +1,7 @@
 // These tests run the real main on a simulated machine.
 import exec { Script }
-import server/scenarios { CommandResult, run_command, start_command, wait }
+import sim
+import server/scenarios { CommandResult, run_command, start_command, wait, write_file }
 
 with scenarios
 
@@ -85,5 +86,79 @@ test "a second signal ends the running jobs, unless it's a hangup" {
     expect process.wait_for_exit(1m) == if is_hangup { 129 } else { 130 }
     expect process.stderr()
       .contains(if is_hangup { "2 succeeded, 0 failed" } else { "0 succeeded, 2 failed" })
+  })
+}
+
+test "sizes that contradict each other are refused" {
+  options =
+    each("--min 3 --max 2", "--min 0", "--min 2 --start 1", "--max 2 --start 3", "--window 0s")
+  with_tool(() => {
+    expect run_command("{options} list prepare").exit_code == 2 and launches().is_empty()
+  })
+}
+
+// Lists this many files of 1,000 bytes.
+fn write_photos(count: Size) {
+  names = List.filled_by(count, number => "p{number}")
+  for name in names { write_file(name, "x".repeat(1000)) }
+  write_file("list", names.join("\n"))
+}
+
+fn without_times(stderr: Str) -> List<Text> {
+  stderr.lines().map(line => copy (line.cut(' ').1 else panic("a line starts with its time")))
+}
+
+test "the pool grows while that helps, and each decision is logged" {
+  sim.set_max_delay(0ms)  // The rates below are exact only if launching takes no time.
+  with_tool(() => {
+    write_photos(100)
+    result = run_command("--start 2 --max 3 --window 4s list prepare")
+    expect without_times(result.stderr).first_items(14) == [
+      "baseline: 2 workers",
+      "measured: 2 workers, 2.00 kB/s over 8 jobs, no scheduler readings",
+      "try: 3 workers in place of 2",
+      "measured: 3 workers, 3.00 kB/s over 12 jobs, no scheduler readings",
+      "return: 2 workers, to see whether the load has changed",
+      "measured: 2 workers, 2.00 kB/s over 8 jobs, no scheduler readings",
+      "grow: 3 workers at 3.00 kB/s, the fewest near the best (3 at 3.00 kB/s)",
+      "baseline: 3 workers",
+      "measured: 3 workers, 3.00 kB/s over 12 jobs, no scheduler readings",
+      "try: 2 workers in place of 3",
+      "measured: 2 workers, 2.00 kB/s over 8 jobs, no scheduler readings",
+      "return: 3 workers, to see whether the load has changed",
+      "measured: 3 workers, 3.00 kB/s over 12 jobs, no scheduler readings",
+      "keep: 3 workers at 3.00 kB/s, the fewest near the best (3 at 3.00 kB/s)",
+    ]
+    expect launches() == List.filled_by(100, number => "prepare p{number}")
+    expect result.exit_code == 0 and Exec.signals.is_empty()
+  })
+}
+
+test "jobs that fail complete no bytes" {
+  with_tool(() => {
+    write_photos(50)
+    Exec.register("prepare", Script { code: 1, steps: [:sleep(1s)] })
+    expect run_command("--start 2 --window 1s list prepare").stderr
+      .contains("discard: the trial of 3 workers, as a baseline completed no bytes")
+  })
+}
+
+test "a stuck job that fills a smaller pool doesn't hold up the queue, and isn't killed" {
+  with_tool(() => {
+    write_photos(30)
+    Exec.register("prepare", Script { steps: [:sleep(50ms)] })
+    Exec.register("prepare", Script { steps: [:sleep(20s)] }, ["p0"])
+    process = start_command("--start 2 --max 2 --window 100ms list prepare")
+    wait(15s)
+    expect launches().size == 30 and process.stderr().contains("abandon: the trial of 1 ")
+    expect process.wait_for_exit(1m) == 0 and Exec.signals.is_empty()
+  })
+}
+
+test "a file that's missing is launched with a warning, and an empty list is no error" {
+  with_tool(() => {
+    expect run_command("- prepare", input: "gone").stderr
+      .contains("warning: counting no bytes for \"gone\": no such file or folder")
+    expect run_command("- prepare").exit_code == 0 and launches() == ["prepare gone"]
   })
 }

@@ -1,10 +1,16 @@
-// The event loop, which keeps the pool full until the queue is empty.
+// The event loop. It keeps the pool at the size that the tuner asks for, and measures it.
 import sockets
 import tasks
 import unix
 import ./jobs { Job, Jobs, Outcome, Recipe }
+import ./meter { Meter }
 import ./pool { Pool, Workers }
 import ./queue { Item }
+import ./report { log }
+import ./scheduler { Sampler }
+import ./tuner { Policy, Tuner }
+
+pub data Tuning { policy: Policy, start: Workers, window: Duration }
 
 // `resume_at` is the line of the first item that wasn't launched.
 pub data Summary {
@@ -14,22 +20,45 @@ pub data Summary {
   signal: unix.SignalKind? = none,
 }
 
+// The pause after a sample of /proc is this many times as long as the sample took, or the minimum.
+// So sampling takes at most 2% of one processor, however large the pool.
+const sample_pause_factor = 50
+const min_sample_pause = 20ms
+
 type Runner {
   items: List<Item>,
+  window: Duration,
   pool: Pool,
   jobs: Jobs,
+  tuner: Tuner,
+  phase_began: MonotonicTime,
+  meter: Meter,
+  sampler: Sampler,
+  next_sample: MonotonicTime = MonotonicTime.distant_past(),
+  has_sampling_failed: Bool = false,
   summary: Summary = Summary {},
   // Whether it has stopped launching, and only waits for the jobs that are running.
   is_draining: Bool = false,
   must_abort: Bool = false,
 }
 
-pub fn run(take items: List<Item>, recipe: Recipe, size: Workers) -> Summary {
-  var runner = Runner { pool: Pool(size, items.size), items, jobs: Jobs(recipe) }
+pub fn run(take items: List<Item>, recipe: Recipe, tuning: Tuning) -> Summary {
+  var runner = Runner {
+    pool: Pool(tuning.policy.max, items.size),
+    items,
+    window: tuning.window,
+    jobs: Jobs(recipe),
+    tuner: Tuner(tuning.policy, tuning.start),
+    phase_began: Clock.monotonic(),
+    meter: Meter(tuning.start, 0, tuning.window),
+    sampler: Sampler(),
+  }
+
+  log(report.plan(runner.tuner))
   sockets.receive_signals([:int, :term, :hup], signals => {
-    runner.work(size, signals)
+    runner.work(signals)
     if runner.must_abort {
-      Log.line("aborting: ending the {runner.pool.running} running jobs")
+      log("aborting: ending the {runner.pool.running} running jobs")
       runner.jobs.abort()
       runner.summary.failed += runner.pool.running
     }
@@ -38,45 +67,84 @@ pub fn run(take items: List<Item>, recipe: Recipe, size: Workers) -> Summary {
   Summary { ..runner.summary, resume_at: runner.items.get(runner.pool.launched)?.line }
 }
 
-fn Runner.work(edit self, size: Workers, signals: sockets.SignalQueue) {
+fn Runner.work(edit self, signals: sockets.SignalQueue) {
+  // One reading of the clock ends a job and starts the next, so that launching counts as work.
+  var now = Clock.monotonic()
   while not @must_abort {
-    @refill(size)
+    @refill(now)
     if @pool.running == 0 { return }
-    (_, received) = tasks.race(() => @jobs.wait(), () => signals.next())
-    while @jobs.next_ended() is some((job, outcome)) { @finish(job, outcome) }
+    @sample_if_due()
+    pause = max(@next_sample - Clock.monotonic(), 0s)
+    (_, received) = tasks.race(() => @jobs.wait(), () => signals.next(wait: pause))
+    now = Clock.monotonic()
+    while @jobs.next_ended() is some((job, outcome)) { @finish(job, outcome, now) }
     if received is some(signal) { @interrupt(signal) }
+
+    // A pool that can't be kept full says nothing about its size.
+    if @pool.has_waiting() and not @is_draining { @tune(now) }
   }
+}
+
+fn Runner.refill(edit self, now: MonotonicTime) {
+  if @is_draining { return }
+  while @pool.admit(@tuner.size()) is some(position) { @jobs.launch(@items[position], now) }
+}
+
+fn Runner.finish(edit self, job: Job, outcome: Outcome, now: MonotonicTime) {
+  @pool.finish()
+
+  // This job may open the window, and the waits have to be from the same time as the throughput.
+  if @meter.is_settling() { @sampler.reset() }
+  @meter.record(job.started, now, if outcome is :succeeded { job.bytes } else { 0 })
+  match outcome {
+    :succeeded => @summary.succeeded += 1
+    :failed(how) => {
+      @summary.failed += 1
+      log("failed: the job for {job.item.name} {how}")
+    }
+    :unstarted(why) => {
+      // Carrying on would use up the whole queue in seconds, with nothing done.
+      @is_draining = true
+      @summary.failed += 1
+      log("failed: the job for {job.item.name} couldn't start: {why}")
+    }
+  }
+}
+
+fn Runner.tune(edit self, now: MonotonicTime) {
+  if @meter.read(now, @sampler.waits()) is some(measured) {
+    log(report.measurement(@tuner.size(), measured))
+    if @tuner.observe(measured) is some(verdict) { log(report.verdict(verdict)) }
+  } else if @tuner.abandon_if_overdue(now - @phase_began) is some(size) {
+    log("abandon: the trial of {size} is taking too long to finish its jobs")
+  } else {
+    return
+  }
+
+  log(report.plan(@tuner))
+  @meter = Meter(@tuner.size(), @pool.running, @window)
+  @phase_began = now
+}
+
+fn Runner.sample_if_due(edit self) {
+  began = Clock.monotonic()
+  if began < @next_sample { return }
+  _ = @sampler.sample(@jobs.roots(), began) catch e {
+    if not @has_sampling_failed { log("warning: some scheduler readings will be missing: {e}") }
+    @has_sampling_failed = true
+  }
+
+  ended = Clock.monotonic()
+  @next_sample = ended + max(min_sample_pause, (ended - began) * sample_pause_factor)
 }
 
 fn Runner.interrupt(edit self, signal: unix.SignalKind) {
   if @summary.signal is none {
     @summary.signal = signal
     @is_draining = true
-    Log.line("stopping: waiting for {@pool.running} running jobs. Signal again to end them")
+    log("stopping: waiting for {@pool.running} running jobs. Signal again to end them")
   } else if signal is not :hup {
     // A terminal that closes may send SIGHUP twice, which isn't the user insisting.
     @must_abort = true
-  }
-}
-
-fn Runner.refill(edit self, size: Workers) {
-  if @is_draining { return }
-  while @pool.admit(size) is some(position) { @jobs.launch(@items[position]) }
-}
-
-fn Runner.finish(edit self, job: Job, outcome: Outcome) {
-  @pool.finish()
-  match outcome {
-    :succeeded => @summary.succeeded += 1
-    :failed(how) => {
-      @summary.failed += 1
-      Log.line("failed: the job for {job.item.name} {how}")
-    }
-    :unstarted(why) => {
-      // Carrying on would use up the whole queue in seconds, with nothing done.
-      @is_draining = true
-      @summary.failed += 1
-      Log.line("failed: the job for {job.item.name} couldn't start: {why}")
-    }
   }
 }
