@@ -67,17 +67,30 @@ fn is_waiting_on_storage(threads: [Thread]) -> Bool {
 fn read_tree(root: Int) -> List<Thread> {
   var threads = List<Thread>(), pending: List<Int> = [root]
   while pending.pop() is some(pid) {
-    // A process or a thread may end between any two of these reads.
-    names = io.list_names("/proc/{pid}/task") catch io.Error { reason: :missing, .. } { continue }
+    names = io.list_names("/proc/{pid}/task") catch e {
+      if has_ended(pid, pid, e) { continue }
+      fail e
+    }
+
     for name in names {
       id = name.to_int() else fail Malformed {}
-      thread = read_thread(pid, id) catch io.Error { reason: :missing, .. } { continue }
+      thread = read_thread(pid, id) catch io.Error(e) {
+        if has_ended(pid, id, e) { continue }
+        fail e
+      }
+
       pending.extend(thread.children)
       threads.push(thread)
     }
   }
 
   threads
+}
+
+// A thread may end at any time. Its files are then missing, but a read of one that was already open
+// fails with ESRCH, which has no reason of its own.
+fn has_ended(pid: Int, id: Int, failure: io.Error) -> Bool {
+  failure.reason is :missing or not io.exists("/proc/{pid}/task/{id}")
 }
 
 fn read_thread(pid: Int, id: Int) -> Thread {

@@ -47,3 +47,9 @@ test "a file with another layout is reported" {
   Fs.files["/proc/10/task/10/{each("stat", "schedstat", "children")}"] = ['x']
   expect read_tree(10) fails Malformed {}
 }
+
+test "a read that fails is only excused if its thread has gone" {
+  set_thread(10, 10, "R", 0s)
+  expect has_ended(10, 11, io.error("stat", :other))
+  expect not has_ended(10, 10, io.error("stat", :other))
+}
