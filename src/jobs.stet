@@ -21,7 +21,7 @@ pub type Outcome = succeeded | failed(LogLine) | unstarted(LogLine)
 pub type Jobs {
   recipe: Recipe,
   processes: children.Children<Job>,
-  roots_by_line: Map<Int, Root> = Map(),
+  running: Map<Item, Root> = Map(),
 }
 
 pub fn Recipe.check_exists(self) { exec.check_exists(exec.any_program(@program, @arguments)) }
@@ -51,20 +51,21 @@ pub fn Jobs.launch(edit self, item: Item, now: MonotonicTime) {
   }
 
   if @processes.child(job) is some(child) {
-    @roots_by_line[item.line] = Root { pid: Exec.pid(child), started: now }
+    @running[item] = Root { pid: Exec.pid(child), started: now }
   }
 }
 
 fn size_of(path: Path) -> Int { io.stat(path)?.size else fail io.error(path, :missing) }
 
-pub fn Jobs.roots(self) -> List<Root> { @roots_by_line.values() }
+pub fn Jobs.roots(self) -> List<Root> { @running.values() }
+pub fn Jobs.running_items(self) -> List<Item> { @running.keys() }
 
 // Waits until a job has ended. It's safe to cancel.
 pub fn Jobs.wait(edit self) { @processes.wait() }
 
 pub fn Jobs.next_ended(edit self) -> (Job, Outcome)? {
   :exited(job, result) = try @processes.next() else panic("jobs have no pipes")
-  @roots_by_line.swap_remove(job.item.line)
+  @running.swap_remove(job.item)
   (job, outcome_of(result.status))
 }
 

@@ -74,18 +74,19 @@ test "a signal lets the running jobs finish, and says where to resume" {
   })
 }
 
-test "a second signal ends the running jobs, unless it's a hangup" {
-  is_hangup = each(false, true)
+test "a second signal ends the running jobs, unless it's a hangup or comes with the first" {
+  (is_hangup, gap, aborts) = each((false, 600ms, true), (true, 600ms, false), (false, 50ms, false))
   with_tool(() => {
     process = start_command("--start 2 list prepare")
-    for _ in 0..2 {
-      wait(200ms)
+    for pause in [200ms, gap] {
+      wait(pause)
       process.signal(if is_hangup { :hup } else { :int })
     }
 
     expect process.wait_for_exit(1m) == if is_hangup { 129 } else { 130 }
+    expect process.stderr().contains("the job for b was aborted") == aborts
     expect process.stderr()
-      .contains(if is_hangup { "2 succeeded, 0 failed" } else { "0 succeeded, 2 failed" })
+      .contains(if aborts { "0 succeeded, 2 failed" } else { "2 succeeded, 0 failed" })
   })
 }
 

@@ -25,6 +25,10 @@ pub data Summary {
 const sample_pause_factor = 50
 const min_sample_pause = 20ms
 
+// timeout(1) sends its signal twice at once, and a terminal that closes may repeat SIGHUP. Neither
+// is the user insisting.
+const min_signal_gap = 500ms
+
 type Runner {
   items: List<Item>,
   window: Duration,
@@ -39,6 +43,7 @@ type Runner {
   summary: Summary = Summary {},
   // Whether it has stopped launching, and only waits for the jobs that are running.
   is_draining: Bool = false,
+  interrupted_at: MonotonicTime? = none,
   must_abort: Bool = false,
 }
 
@@ -57,11 +62,7 @@ pub fn run(take items: List<Item>, recipe: Recipe, tuning: Tuning) -> Summary {
   log(report.plan(runner.tuner))
   sockets.receive_signals([:int, :term, :hup], signals => {
     runner.work(signals)
-    if runner.must_abort {
-      log("aborting: ending the {runner.pool.running} running jobs")
-      runner.jobs.abort()
-      runner.summary.failed += runner.pool.running
-    }
+    if runner.must_abort { runner.abort() }
   })
 
   Summary { ..runner.summary, resume_at: runner.items.get(runner.pool.launched)?.line }
@@ -78,7 +79,7 @@ fn Runner.work(edit self, signals: sockets.SignalQueue) {
     (_, received) = tasks.race(() => @jobs.wait(), () => signals.next(wait: pause))
     now = Clock.monotonic()
     while @jobs.next_ended() is some((job, outcome)) { @finish(job, outcome, now) }
-    if received is some(signal) { @interrupt(signal) }
+    if received is some(signal) { @interrupt(signal, now) }
 
     // A pool that can't be kept full says nothing about its size.
     if @pool.has_waiting() and not @is_draining { @tune(now) }
@@ -138,13 +139,23 @@ fn Runner.sample_if_due(edit self) {
   @next_sample = ended + max(min_sample_pause, (ended - began) * sample_pause_factor)
 }
 
-fn Runner.interrupt(edit self, signal: unix.SignalKind) {
-  if @summary.signal is none {
-    @summary.signal = signal
-    @is_draining = true
-    log("stopping: waiting for {@pool.running} running jobs. Signal again to end them")
-  } else if signal is not :hup {
-    // A terminal that closes may send SIGHUP twice, which isn't the user insisting.
-    @must_abort = true
+fn Runner.interrupt(edit self, signal: unix.SignalKind, now: MonotonicTime) {
+  if @interrupted_at is some(first) {
+    if signal is not :hup and now - first >= min_signal_gap { @must_abort = true }
+    return
   }
+
+  @interrupted_at = now
+  @summary.signal = signal
+  @is_draining = true
+  log("stopping: waiting for {@pool.running} running jobs. Signal again to end them")
+}
+
+fn Runner.abort(edit self) {
+  for item in @jobs.running_items() {
+    @summary.failed += 1
+    log("failed: the job for {item.name} was aborted")
+  }
+
+  @jobs.abort()
 }

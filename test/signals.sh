@@ -48,6 +48,7 @@ expect_stopped
 test -e a.finished -a -e b.finished -a ! -e a.aborted -a ! -e b.aborted
 
 start_and_signal
+sleep 0.6
 kill -TERM $rush
 expect_stopped
 test -e a.aborted -a -e b.aborted
