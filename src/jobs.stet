@@ -31,6 +31,8 @@ pub fn Jobs.new(recipe: Recipe) -> Jobs {
 }
 
 pub fn Jobs.launch(edit self, item: Item, now: MonotonicTime) {
+  claim exec.start.calls.size == 1
+
   path = system.any_path(item.name)
 
   // The size is taken first, since the job may replace or remove its file. One that can't be

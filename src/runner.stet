@@ -46,6 +46,8 @@ type Runner {
   interrupted_at: MonotonicTime? = none,
   must_abort: Bool = false,
 }
+  claim @pool.running <= @pool.capacity == @tuner.policy.max
+  claim @pool.total == @items.size
 
 pub fn run(take items: List<Item>, recipe: Recipe, tuning: Tuning) -> Summary {
   var runner = Runner {
@@ -69,6 +71,19 @@ pub fn run(take items: List<Item>, recipe: Recipe, tuning: Tuning) -> Summary {
 }
 
 fn Runner.work(edit self, signals: sockets.SignalQueue) {
+  // The items are launched in order, each once, and all of them unless the run is stopped.
+  claim @items == old @items and @pool.launched >= old @pool.launched
+  claim Jobs.launch.calls.size == @pool.launched - old @pool.launched
+  claim before Jobs.launch(_, item, _) {
+    (old @items).get(old @pool.launched + Jobs.launch.calls.size) == item
+  }
+
+  claim @is_draining or @must_abort or @pool.launched == @items.size
+
+  // It waits for every job, unless the user has insisted.
+  claim Jobs.abort never called
+  claim @must_abort or @pool.running == 0
+
   // One reading of the clock ends a job and starts the next, so that launching counts as work.
   var now = Clock.monotonic()
   while not @must_abort {
@@ -87,6 +102,13 @@ fn Runner.work(edit self, signals: sockets.SignalQueue) {
 }
 
 fn Runner.refill(edit self, now: MonotonicTime) {
+  claim @is_draining or not @pool.has_waiting() or @pool.running >= @tuner.policy.min
+  claim @items == old @items and @pool.launched >= old @pool.launched
+  claim Jobs.launch.calls.size == @pool.launched - old @pool.launched
+  claim before Jobs.launch(_, item, _) {
+    (old @items).get(old @pool.launched + Jobs.launch.calls.size) == item
+  }
+
   if @is_draining { return }
   while @pool.admit(@tuner.size()) is some(position) { @jobs.launch(@items[position], now) }
 }
