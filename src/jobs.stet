@@ -15,8 +15,7 @@ pub data Recipe { program: Text, arguments: List<Text> }
 
 pub data Job { item: Item, bytes: Int, started: MonotonicTime }
 
-// `unstarted` is no fault of the item's, and would probably happen to the next one too.
-pub type Outcome = succeeded | failed(LogLine) | unstarted(LogLine)
+pub type Outcome = succeeded | failed(LogLine)
 
 pub type Jobs {
   recipe: Recipe,
@@ -30,7 +29,9 @@ pub fn Jobs.new(recipe: Recipe) -> Jobs {
   Jobs { recipe, processes: children.Children<Job>.new(max_queued_bytes: 0) }
 }
 
-pub fn Jobs.launch(edit self, item: Item, now: MonotonicTime) {
+// Returns false if the job couldn't start, and the next one probably couldn't either. In any case
+// `next_ended` will report it.
+pub fn Jobs.launch(edit self, item: Item, now: MonotonicTime) -> Bool {
   claim exec.start.calls.size == 1
 
   path = system.any_path(item.name)
@@ -48,13 +49,15 @@ pub fn Jobs.launch(edit self, item: Item, now: MonotonicTime) {
   // In a group of its own, a job doesn't get the terminal's Ctrl-C.
   options = exec.Start { output: :inherit, error: :inherit, group: :new_group }
   stop = exec.StopOptions { grace: abort_grace }
-  if not @processes.add(job, exec.start(command, options), stop: stop) {
-    panic("an item was launched twice")
-  }
+  started = exec.start(command, options)
+  can_continue = started is :started(_) | :failed(:too_large)
+  if not @processes.add(job, started, stop: stop) { panic("an item was launched twice") }
 
   if @processes.child(job) is some(child) {
     @running[item] = Root { pid: Exec.pid(child), started: now }
   }
+
+  can_continue
 }
 
 fn size_of(path: Path) -> Int { io.stat(path)?.size else fail io.error(path, :missing) }
@@ -81,8 +84,8 @@ fn outcome_of(status: exec.ExitStatus) -> Outcome {
     :killed(signal) => :failed("was killed by signal {signal}")
     :needs_terminal => :failed("needed the terminal")
     :failed(:too_large) => :failed("has too long a path")
-    :not_runnable => :unstarted("it isn't a program")
-    :failed(cause) => :unstarted("{cause}")
+    :not_runnable => :failed("couldn't start: it isn't a program")
+    :failed(cause) => :failed("couldn't start: {cause}")
     :timed_out | :too_large | :canceled => panic("jobs have no limits, and aren't stopped singly")
   }
 }

@@ -41,9 +41,10 @@ test "a job that fails is reported, and isn't tried again" {
 }
 
 test "a program that can't start doesn't use up the queue" {
+  size = each(1, 3)
   with_tool(() => {
     Exec.register("prepare", Script { runnable: false }, ["b"])
-    result = run_command("--start 1 list prepare")
+    result = run_command("--start {size} list prepare")
     expect result.exit_code == 1 and launches() == ["prepare a", "prepare b"]
     expect result.stderr.ends_with("not launched: line 3 of the list onward\n")
   })

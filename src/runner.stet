@@ -109,8 +109,12 @@ fn Runner.refill(edit self, now: MonotonicTime) {
     (old @items).get(old @pool.launched + Jobs.launch.calls.size) == item
   }
 
-  if @is_draining { return }
-  while @pool.admit(@tuner.size()) is some(position) { @jobs.launch(@items[position], now) }
+  while not @is_draining {
+    position = @pool.admit(@tuner.size()) else return
+
+    // Carrying on would use up the whole queue in seconds, with nothing done.
+    if not @jobs.launch(@items[position], now) { @is_draining = true }
+  }
 }
 
 fn Runner.finish(edit self, job: Job, outcome: Outcome, now: MonotonicTime) {
@@ -124,12 +128,6 @@ fn Runner.finish(edit self, job: Job, outcome: Outcome, now: MonotonicTime) {
     :failed(how) => {
       @summary.failed += 1
       log("failed: the job for {job.item.name} {how}")
-    }
-    :unstarted(why) => {
-      // Carrying on would use up the whole queue in seconds, with nothing done.
-      @is_draining = true
-      @summary.failed += 1
-      log("failed: the job for {job.item.name} couldn't start: {why}")
     }
   }
 }
