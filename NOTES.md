@@ -3,6 +3,7 @@
 ## Open questions
 - **Does "launched once" reach across runs?** It's taken to mean within one run. Nothing is saved, and a run that stops early says where in the list to resume.
 - **How near is "near the best", and how much disagreement is "too much"?** The spec gives no numbers. They're 5% and 10% unless the user chooses others.
+- **May the pool gain throughput at the other work's expense?** Only up to a point. No larger pool is tried while jobs queue for processors more than half the time, unless the user raises `--max-queueing`.
 
 ## Rules that must always hold
 1. I never have more jobs running than my maximum, and while photos are waiting the pool is refilled to at least my minimum.
@@ -12,3 +13,15 @@
 5. The pool that's kept is the smallest one near the best throughput that was observed.
 6. The pool goes back to its earlier size after every trial, before anything is decided.
 7. Every decision is in the log.
+
+## Other rules
+- The whole list is read before anything runs. Empty lines are skipped, and so is a path that's spelled exactly like an earlier one.
+- Jobs share the runner's output and error, and get no input. They have no time limit, and one that fails isn't tried again. They're killed if the runner is.
+- A file whose size can't be read is still launched, with a warning, and counts as no bytes.
+- If a job can't be started, as when the system is out of processes or descriptors, it counts as failed. The run then launches no more, waits for the others, and logs where to resume.
+- A measurement begins once any surplus jobs, and one more for each worker, have ended. It lasts until at least eight jobs, and two for each worker, have ended.
+- A trial's step is a quarter, an eighth or a sixteenth of the pool, and at least one worker.
+- Baselines also disagree if their queueing or their storage waits differ by more than 20 percentage points. Without scheduler readings, throughput alone decides.
+- A trial that takes ten times as long as its baseline is abandoned, so that stuck jobs can't hold up the queue.
+- Each new throughput at a size is averaged with the one on record. The record is dropped when an accepted trial's baseline differs from it by more than `--drift`.
+- A second signal is ignored if it's SIGHUP, or comes within half a second of the first. Aborted jobs get SIGTERM, and SIGKILL three seconds later.
