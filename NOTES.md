@@ -4,6 +4,7 @@
 - **Does "launched once" reach across runs?** It's taken to mean within one run. Nothing is saved, and a run that stops early says where in the list to resume.
 - **How near is "near the best", and how much disagreement is "too much"?** The spec gives no numbers. They're 5% and 10% unless the user chooses others.
 - **May the pool gain throughput at the other work's expense?** Only up to a point. No larger pool is tried while jobs queue for processors more than half the time, unless the user raises `--max-queueing`.
+- **What about a job that leaves a process in the background?** It's taken to be still working, so it keeps its worker and nothing is killed. A job that starts a daemon therefore never ends, and the daemon has to be started before the run.
 
 ## Rules that must always hold
 1. I never have more jobs running than my maximum, and while photos are waiting the pool is refilled to at least my minimum.
@@ -16,7 +17,8 @@
 
 ## Other rules
 - The whole list is read before anything runs. Empty lines are skipped, and so is a path that's spelled exactly like an earlier one.
-- Jobs share the runner's output and error, and get no input. They have no time limit, and one that fails isn't tried again. They're killed if the runner is.
+- Jobs share the runner's output and error, and get no input. They have no time limit, and one that fails isn't tried again. If the runner is killed, so are they and all the processes that they started.
+- A job lasts until every process that it started has ended.
 - A file whose size can't be read is still launched, with a warning, and counts as no bytes.
 - If a job can't be started, as when the system is out of processes or descriptors, it counts as failed. The run then launches no more, waits for the others, and logs where to resume.
 - A measurement begins once any surplus jobs, and one more for each worker, have ended. It lasts until at least eight jobs, and two for each worker, have ended.

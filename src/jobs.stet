@@ -46,8 +46,10 @@ pub fn Jobs.launch(edit self, item: Item, now: MonotonicTime) -> Bool {
   job = Job { item, bytes, started: now }
   command = exec.any_program(@recipe.program, @recipe.arguments + [exec.path_argument(path)])
 
-  // In a group of its own, a job doesn't get the terminal's Ctrl-C.
-  options = exec.Start { output: :inherit, error: :inherit, group: :new_group }
+  // As a tree, a job doesn't get the terminal's Ctrl-C, and all its processes die with the runner.
+  // :tree_until_exit won't do, since it starts a session. Linux may share the processors equally
+  // among sessions, whatever their niceness, and the jobs would crowd out the other work.
+  options = exec.Start { output: :inherit, error: :inherit, group: :tree(forever) }
   stop = exec.StopOptions { grace: abort_grace }
   started = exec.start(command, options)
   can_continue = started is :started(_) | :failed(:too_large)

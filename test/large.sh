@@ -11,6 +11,7 @@ if grep warning log; then exit 1; fi
 
 # The first job stops the run, so this only shows that a long list is read in good time.
 status=0
-seq 2000000 | "$PROGRAM" --start 1 - sh -c 'kill $PPID; sleep 1' 2> log || status=$?
+seq 2000000 | sh -c 'RUSH=$$ exec "$@"' sh \
+  "$PROGRAM" --start 1 - sh -c 'kill $RUSH; sleep 1' 2> log || status=$?
 test $status = 143
 grep -q 'not launched: line 2 ' log

@@ -31,3 +31,13 @@ grep -q 'killed by signal 9' log
 { head -c 3000000 /dev/zero | tr '\0' x; echo; echo 'photos/a b'; } > list
 expect_exit 1 "$PROGRAM" --start 1 list cat
 grep -q 'done: 1 succeeded, 1 failed' log
+
+# What a job leaves in the background isn't killed, and keeps its place in the pool.
+printf 'a\nb\n' > list
+expect_exit 0 "$PROGRAM" --max 1 list sh -c 'echo "start $1"; { sleep 0.3; echo "end $1"; } &' job
+[ "$(xargs < out)" = 'start a end a start b end b' ]
+
+# Jobs stay in the runner's session, so they share its part of the processors.
+session='cut -d " " -f 6 /proc/self/stat'
+expect_exit 0 "$PROGRAM" list sh -c "$session"
+[ "$(uniq out)" = "$(sh -c "$session")" ]

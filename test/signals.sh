@@ -52,3 +52,48 @@ sleep 0.6
 kill -TERM $rush
 expect_stopped
 test -e a.aborted -a -e b.aborted
+
+# From here on the work is done by a child of the job, as it is under `sh -c`. This one takes a
+# while to clean up, and then refuses to end. It holds a lock for as long as it's alive.
+cat > worker <<'END'
+#!/bin/sh
+trap 'sleep 0.5; touch cleaned' TERM
+exec 9> alive
+flock 9
+touch ready
+for _ in $(seq 300); do sleep 0.1; done
+touch outlived
+END
+chmod +x worker
+
+# start_worker SHELL_LINE
+start_worker() {
+  rm -f ready cleaned
+  echo a | "$PROGRAM" - sh -c "$1" 2> log &
+  rush=$!
+  trap 'kill -9 $rush 2> /dev/null || true' EXIT
+  wait_for test -e ready
+}
+
+expect_worker_killed() {
+  wait $rush || true
+  trap - EXIT
+  wait_for flock -n alive true
+  test ! -e outlived
+}
+
+# An abort leaves it time to clean up, and then kills it.
+start_worker './worker; true'
+kill -TERM $rush
+wait_for grep -q stopping log
+sleep 0.6
+kill -TERM $rush
+expect_worker_killed
+test -e cleaned
+
+# It dies with the runner, even if it has left the job's group or outlived the job's shell.
+for line in './worker; true' 'setsid ./worker; true' './worker &'; do
+  start_worker "$line"
+  kill -KILL $rush
+  expect_worker_killed
+done
