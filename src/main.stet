@@ -38,6 +38,20 @@ type Window = Duration where it > 0s, "has to be longer than 0s"
 
 // A default gives way to the sizes that the user did choose.
 fn Options.tuning(self, processors: Workers) -> Tuning {
+  // What the user chose is what's used.
+  claim if succeeds {
+    result.policy.min == @min
+      and result.policy.tolerance == @tolerance
+      and result.policy.drift == @drift
+      and result.policy.max_queueing == @max_queueing
+      and result.window == @window
+      and (@max is none or @max == result.policy.max)
+      and (@start is none or @start == result.start)
+  }
+
+  // Sizes are only refused if they contradict each other.
+  claim succeeds == (@min <= (@start else @min) <= (@max else @start else @min))
+
   most = @max else max(4 * processors, max(@min, @start else 1))
   if most < @min { fail cli.invalid("rush", "--min is above --max") }
   policy = Policy {

@@ -1,6 +1,7 @@
 // These tests run the real main on a simulated machine.
 import exec { Script }
 import sim
+import system { FakeEnv }
 import server/scenarios { CommandResult, run_command, start_command, wait, write_file }
 
 with scenarios
@@ -99,12 +100,14 @@ test "sizes that contradict each other are refused" {
   })
 }
 
-// Lists this many files of 1,000 bytes.
-fn write_photos(count: Size) {
-  names = List.filled_by(count, number => "p{number}")
-  for name in names { write_file(name, "x".repeat(1000)) }
+// Lists a file of each size, named p0, p1 and so on.
+fn write_photos_of(sizes: [Int]) {
+  names = List.filled_by(sizes.size, number => "p{number}")
+  for number, name in names { write_file(name, "x".repeat(sizes[number])) }
   write_file("list", names.join("\n"))
 }
+
+fn write_photos(count: Size) { write_photos_of(List.filled(count, 1000)) }
 
 fn without_times(stderr: Str) -> List<Text> {
   stderr.lines().map(line => copy (line.cut(' ').1 else panic("a line starts with its time")))
@@ -163,4 +166,50 @@ test "a file that's missing is launched with a warning, and an empty list is no 
       .contains("warning: counting no bytes for \"gone\": no such file or folder")
     expect run_command("- prepare").exit_code == 0 and launches() == ["prepare gone"]
   })
+}
+
+// Runs the list with these options, and returns the log.
+fn log_of(options: Str) -> List<Text> {
+  sim.set_max_delay(0ms)  // Rates are exact only if launching takes no time.
+  without_times(run_command("{options} list prepare").stderr)
+}
+
+test "--tolerance decides whether a smaller pool is near enough" {
+  (options, verdict) = each(
+    ("--tolerance 34 --drift 0", "keep: 2 workers at 2.00 kB/s"),
+    ("--tolerance 33 --drift 99", "grow: 3 workers at 3.00 kB/s"),
+  )
+  with_tool(() => {
+    write_photos(40)
+    expect log_of("{options} --start 2 --window 4s")[6]
+      == "{verdict}, the fewest near the best (3 at 3.00 kB/s)"
+  })
+}
+
+test "--drift decides whether the baselines agree" {
+  (options, verdict) = each(
+    ("--drift 20 --tolerance 0", "grow: 3 workers at 3.00 kB/s"),
+    ("--drift 19 --tolerance 99", "discard: the trial of 3 workers, as the baselines disagree on"),
+  )
+  with_tool(() => {
+    // The first 25 last until the trial has been measured.
+    write_photos_of(List.filled(25, 1000) + List.filled(15, 800))
+    log = log_of("{options} --start 2 --window 4s")
+    expect log[5].starts_with("measured: 2 workers, 1.60 kB/s") and log[6].starts_with(verdict)
+  })
+}
+
+fn tuning_of(arguments: [Text], processors: Workers) -> Tuning {
+  with Env = FakeEnv { arguments: arguments + ["list", "prepare"] } {
+    cli.read<Options>("rush").tuning(processors)
+  }
+}
+
+test "the defaults are those in README.md, and give way to the sizes that were chosen" {
+  policy = Policy { min: 1, max: 24, tolerance: 5, drift: 10, max_queueing: 50 }
+  expect tuning_of([], 6) == Tuning { policy, start: 6, window: 10s }
+  expect tuning_of(["--max", "2"], 6).start == 2
+  expect tuning_of(["--start", "30"], 6).policy.max == 30
+  expect tuning_of(["--min", "30"], 6)
+    == Tuning { policy: Policy { ..policy, min: 30, max: 30 }, start: 30, window: 10s }
 }
