@@ -213,3 +213,66 @@ test "the defaults are those in README.md, and give way to the sizes that were c
   expect tuning_of(["--min", "30"], 6)
     == Tuning { policy: Policy { ..policy, min: 30, max: 30 }, start: 30, window: 10s }
 }
+
+test "each file counts for its own size" {
+  with_tool(() => {
+    // The first only opens the window.
+    write_photos_of([777, 0, 1, 39, 960, 7000, 72_000, 120_000, 200_000, 5, 5])
+    expect log_of("--max 1 --window 8s").first_items(3) == [
+      "baseline: 1 worker",
+      "measured: 1 worker, 50.00 kB/s over 8 jobs, no scheduler readings",
+      "hold: 1 worker, as the bounds allow no other size",
+    ]
+  })
+}
+
+// FakeExec numbers its children in order, from here.
+const first_pid = 4_000_001
+
+// Has /proc show the jobs for photos `first` to `last` in this state, each having queued this long.
+fn write_readings(first: Int, last: Int, state: Str, queued: Duration) {
+  for number in first..=last {
+    pid = first_pid + number
+    folder = "/proc/{pid}/task/{pid}"
+    write_file("{folder}/stat", "{pid} (prepare) {state} 1\n")
+    write_file("{folder}/schedstat", "0 {queued.micros() * 1000} 0\n")
+    write_file("{folder}/children", "")
+  }
+}
+
+test "a measurement has the scheduler's readings from its own window, and no others" {
+  with_tool(() => {
+    write_photos(20)
+    write_readings(0, 0, "S", 900ms)
+    write_readings(1, 8, "D", 100ms)
+    write_readings(9, 9, "D", 900ms)
+    write_readings(10, 17, "S", 300ms)
+    expect log_of("--max 1 --window 8s").filter(line => line.starts_with("measured")) == [
+      "measured: 1 worker, 1.00 kB/s over 8 jobs, queueing 10%, storage 100%",
+      "measured: 1 worker, 1.00 kB/s over 8 jobs, queueing 30%, storage 0%",
+    ]
+  })
+}
+
+test "readings that can't be had are warned of once, and the run goes on without them" {
+  with_tool(() => {
+    write_photos(11)
+    for number in 0..11 { write_file("/proc/{first_pid + number}/task/odd/stat", "") }
+    log = log_of("--max 1 --window 8s")
+    expect log.filter(line => line.starts_with("warning")) == [
+      "warning: some scheduler readings will be missing: a file in /proc has an unexpected layout",
+    ]
+    expect log.has("measured: 1 worker, 1.00 kB/s over 8 jobs, no scheduler readings")
+  })
+}
+
+test "the last job of a larger pool isn't measured as the smaller one's work" {
+  with_tool(() => {
+    // The trial begins while p20 to p23 are running, and p23 is the last of them to end.
+    write_photos_of(List.filled(23, 1000) + [100_000] + List.filled(30, 1000))
+    Exec.register("prepare", Script { steps: [:sleep(1500ms)] }, ["p23"])
+    log = log_of("--start 4 --max 4 --window 4500ms")
+    expect log[2] == "try: 3 workers in place of 4"
+    expect log[3].starts_with("measured: 3 workers, 3.00 kB/s")
+  })
+}

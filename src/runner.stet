@@ -118,6 +118,14 @@ fn Runner.refill(edit self, now: MonotonicTime) {
 }
 
 fn Runner.finish(edit self, job: Job, outcome: Outcome, now: MonotonicTime) {
+  // The meter hears of each job once, with its whole time, and its bytes only if it succeeded.
+  claim Meter.record.calls.size == 1
+  claim before Meter.record(_, started, ended, bytes) {
+    started == job.started
+      and ended == now
+      and bytes == if outcome is :succeeded { job.bytes } else { 0 }
+  }
+
   @pool.finish()
 
   // This job may open the window, and the waits have to be from the same time as the throughput.
