@@ -276,3 +276,48 @@ test "the last job of a larger pool isn't measured as the smaller one's work" {
     expect log[3].starts_with("measured: 3 workers, 3.00 kB/s")
   })
 }
+
+test "nothing is measured or decided once the queue is empty" {
+  // The first window would close as the tenth job ends.
+  (count, logged) = each((10, 1), (11, 3))
+  with_tool(() => {
+    write_photos(count)
+    decisions: List<Text> = [
+      "baseline: 2 workers",
+      "measured: 2 workers, 2.00 kB/s over 8 jobs, no scheduler readings",
+      "try: 3 workers in place of 2",
+    ]
+    expect log_of("--start 2 --window 4s")
+      == decisions[..logged] + ["done: {count} succeeded, 0 failed"]
+  })
+}
+
+test "nothing is measured or decided once the run is stopping" {
+  with_tool(() => {
+    write_photos(20)
+    process = start_command("--start 2 --window 3s list prepare")
+    wait(4500ms)
+    process.signal(:term)
+    expect process.wait_for_exit(1m) == 143
+    expect without_times(process.stderr()) == [
+      "baseline: 2 workers",
+      "stopping: waiting for 2 running jobs. Signal again to end them",
+      "done: 10 succeeded, 0 failed",
+      "not launched: line 11 of the list onward",
+    ]
+  })
+}
+
+test "late in a run, a trial still has ten times as long as its baseline, and no longer" {
+  (stuck, is_abandoned) = each((3200ms, false), (3300ms, true))
+  with_tool(() => {
+    // Each baseline takes 400ms. The eleventh trial is p201 and eight quick jobs, after 14s.
+    write_photos(230)
+    Exec.register("prepare", Script { steps: [:sleep(100ms)] })
+    Exec.register("prepare", Script { steps: [:sleep(stuck)] }, ["p201"])
+    log = log_of("--start 2 --max 2 --window 400ms")
+    expect log.count(line => line.starts_with("abandon")) == if is_abandoned { 1 } else { 0 }
+    expect log.has("measured: 1 worker, 2.05 kB/s over 8 jobs, no scheduler readings")
+      == not is_abandoned
+  })
+}

@@ -95,8 +95,6 @@ fn Runner.work(edit self, signals: sockets.SignalQueue) {
     now = Clock.monotonic()
     while @jobs.next_ended() is some((job, outcome)) { @finish(job, outcome, now) }
     if received is some(signal) { @interrupt(signal, now) }
-
-    // A pool that can't be kept full says nothing about its size.
     if @pool.has_waiting() and not @is_draining { @tune(now) }
   }
 }
@@ -141,6 +139,17 @@ fn Runner.finish(edit self, job: Job, outcome: Outcome, now: MonotonicTime) {
 }
 
 fn Runner.tune(edit self, now: MonotonicTime) {
+  // A pool that can't be kept full says nothing about its size.
+  proved require @pool.launched < @pool.total and not @is_draining
+
+  // Each phase is timed from its own start, and has a new meter that knows of the running jobs.
+  claim before Tuner.abandon_if_overdue(_, elapsed) { elapsed == now - old @phase_began }
+  claim if Tuner.observe called or Tuner.abandon_if_overdue returned some(_) {
+    @phase_began == now and @meter == Meter(@tuner.size(), @pool.running, @window)
+  } else {
+    @phase_began == old @phase_began and @meter == old @meter
+  }
+
   if @meter.read(now, @sampler.waits()) is some(measured) {
     log(report.measurement(@tuner.size(), measured))
     if @tuner.observe(measured) is some(verdict) { log(report.verdict(verdict)) }
