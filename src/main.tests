@@ -321,3 +321,15 @@ test "late in a run, a trial still has ten times as long as its baseline, and no
       == not is_abandoned
   })
 }
+
+test "--max-queueing decides whether a larger pool is tried" {
+  (limit, plan) = each(
+    (30, "try: 2 workers in place of 1"),
+    (29, "hold: 1 worker, as the processors are too crowded to try more"),
+  )
+  with_tool(() => {
+    write_photos(11)
+    write_readings(0, 10, "R", 300ms)
+    expect log_of("--max-queueing {limit} --start 1 --window 8s")[2] == plan
+  })
+}

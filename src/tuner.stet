@@ -16,6 +16,10 @@ pub data Policy {
 
 pub fn Policy.allows(self, size: Int) -> Bool { @min <= size <= @max }
 
+spec fn Policy.finds_crowded(self, measured: Measurement) -> Bool {
+  measured.waits is some(waits) and waits.queueing > @max_queueing
+}
+
 pub type Phase =
   | baseline
   | holding(Obstacle)  // It's taking another baseline, since there was nothing to try.
@@ -109,6 +113,20 @@ pub fn Tuner.observe(edit self, measured: Measurement) -> Verdict? {
     ]
   }
 
+  // No larger pool is tried straight after a crowded measurement. A verdict may still move to a
+  // larger size, but only to one that has been measured.
+  claim if @phase is :trying(size, _) and size > @kept { not @policy.finds_crowded(measured) }
+  claim if @kept != old @kept {
+    (old @phase is :returning(size, _, _) and @kept == size)
+      or any point in old @curve.points { point.size == @kept }
+  }
+
+  // It goes on experimenting, unless there's no size that it may try.
+  claim if @phase is :baseline { @kept != old @kept }
+  claim if @phase is :holding(_) {
+    @kept == @policy.min and (@kept == @policy.max or @policy.finds_crowded(measured))
+  }
+
   match @phase {
     :baseline | :holding(_) => @phase = @plan(measured)
     :trying(size, opening) => @phase = :returning(size, opening, measured)
@@ -170,8 +188,7 @@ fn Tuner.note_miss(edit self, tried: Workers) {
 fn Tuner.plan(self, baseline: Measurement) -> Phase {
   claim if result is :trying(size, _) {
     (size - @kept).abs() <= max(1, @kept / 4)
-      and (size < @kept
-        or not (baseline.waits is some(waits) and waits.queueing > @policy.max_queueing))
+      and (size < @kept or not @policy.finds_crowded(baseline))
   }
 
   // Once the processors are this crowded, more workers only gain what the machine's other work

@@ -88,3 +88,18 @@ test "a trial that doesn't end is abandoned, and the next goes the other way" {
   _ = tuner.observe(measured(1000))
   expect tuner.size() == 3
 }
+
+test "while it's crowded, a verdict still goes back to a larger size that was better" {
+  var tuner = Tuner(usual, 5)
+  crowded = Waits { queueing: 80, storage: 0 }
+  for throughput in [1000, 960, 1000] { _ = tuner.observe(measured(throughput, crowded)) }
+  expect tuner.kept == 4
+
+  // On a second look, 4 workers are more than 5% short of what 5 did.
+  for throughput in [920, 700, 920] { _ = tuner.observe(measured(throughput, crowded)) }
+  expect tuner.kept == 5
+  for _ in 0..30 {
+    _ = tuner.observe(measured(200 * tuner.size(), crowded))
+    expect tuner.size() <= 5
+  }
+}
