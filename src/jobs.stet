@@ -33,6 +33,7 @@ pub fn Jobs.new(recipe: Recipe) -> Jobs {
 // `next_ended` will report it.
 pub fn Jobs.launch(edit self, item: Item, now: MonotonicTime) -> Bool {
   claim exec.start.calls.size == 1
+  claim before children.Children<Job>.add(timeout: limit) { limit == forever }
 
   path = system.any_path(item.name)
 

@@ -1,5 +1,7 @@
 // rush [OPTION...] LIST PROGRAM [ARGUMENT...]
+import children
 import cli
+import exec
 import io
 import unix
 import ./jobs { Recipe }
@@ -9,6 +11,13 @@ import ./report { log }
 import ./runner { Tuning }
 import ./trial { Percent }
 import ./tuner { Policy }
+
+// The runner's claims are about these functions, so nothing else may start or end a job.
+claim never uses exec.start except [jobs.Jobs.launch]
+claim never uses jobs.Jobs.launch except [runner.run]
+claim never uses jobs.Jobs.abort except [runner.run]
+claim never uses Exec.signal except [jobs.Jobs.abort, children.Children.wait, children.Children.add]
+claim never uses children.Children.set_time_limit
 
 // Runs PROGRAM once for each file in LIST, with the file's path as its last argument, and finds by
 // experiment how many to run at once.

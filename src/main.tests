@@ -1,5 +1,6 @@
 // These tests run the real main on a simulated machine.
 import exec { Script }
+import random
 import sim
 import system { FakeEnv }
 import server/scenarios { CommandResult, run_command, start_command, wait, write_file }
@@ -331,5 +332,49 @@ test "--max-queueing decides whether a larger pool is tried" {
     write_photos(11)
     write_readings(0, 10, "R", 300ms)
     expect log_of("--max-queueing {limit} --start 1 --window 8s")[2] == plan
+  })
+}
+
+// The size in the log's latest plan.
+fn planned_size(log: [Text]) -> Int {
+  plan = log.last_where(line => line.cut(':').0 is "baseline" | "try" | "return" | "hold")
+  size = plan?.words().get(1)?.to_int()
+  size else panic("the log begins with a plan")
+}
+
+test "with any mix of jobs, the pool is refilled to the logged size, and no further" (seed: u64) {
+  sim.set_max_delay(0ms)
+  var rng = random.new(seed)
+  (count, tick) = (90, 10ms)
+  lengths = List.filled_by(count, _ => 1 + rng.below(6))
+  codes = List.filled_by(count, _ => if rng.below(10) == 0 { 1 } else { 0 })
+  options = "--min 2 --max 5 --start {2 + rng.below(4)} --window 50ms --drift 50"
+  with_tool(() => {
+    write_photos(count)
+    for number, length in lengths {
+      script = Script { code: codes[number], steps: [:sleep(tick * length)] }
+      Exec.register("prepare", script, ["p{number}"])
+    }
+
+    // Jobs start and end on the ticks, so this looks between them.
+    process = start_command("{options} list prepare")
+    wait(tick / 2)
+    var ends = List<Int>(), now = 0
+    while process.exit_code() is none {
+      has_launched = Exec.calls.size > ends.size
+      for number in ends.size..Exec.calls.size { ends.push(now + lengths[number]) }
+      running = ends.count(end => end > now)
+      size = planned_size(without_times(process.stderr()))
+      expect 2 <= size <= 5 and running <= 5
+      expect running >= size or ends.size == count
+      expect running <= size or not has_launched
+      wait(tick)
+      now += 1
+    }
+
+    expect ends.max() == now and Exec.signals.is_empty()
+    expect launches() == List.filled_by(count, number => "prepare p{number}")
+    expect process.stderr().contains("return: ")
+    expect process.stderr().ends_with("{count - codes.sum()} succeeded, {codes.sum()} failed\n")
   })
 }

@@ -50,6 +50,14 @@ type Runner {
   claim @pool.total == @items.size
 
 pub fn run(take items: List<Item>, recipe: Recipe, tuning: Tuning) -> Summary {
+  // The whole run launches each item in its turn, and says where it left off.
+  claim before Jobs.launch(_, item, _) { items.get(Jobs.launch.calls.size) == item }
+  claim result.resume_at == items.get(Jobs.launch.calls.size)?.line
+
+  // Only a signal or a job that can't start leaves any out, and only a second signal ends any.
+  claim result.resume_at is none or Runner.interrupt called or Jobs.launch returned false
+  claim before Jobs.abort(_) { Runner.interrupt.calls.size >= 2 }
+
   var runner = Runner {
     pool: Pool(tuning.policy.max, items.size),
     items,
@@ -79,19 +87,34 @@ fn Runner.work(edit self, signals: sockets.SignalQueue) {
   }
 
   claim @is_draining or @must_abort or @pool.launched == @items.size
+  claim not @is_draining
+    or old @is_draining
+    or Runner.interrupt called
+    or Jobs.launch returned false
 
   // It waits for every job, unless the user has insisted.
   claim Jobs.abort never called
   claim @must_abort or @pool.running == 0
+  claim @stop_requests() <= (old self).stop_requests() + Runner.interrupt.calls.size
+
+  // The count of running jobs goes down only for a job that was reported to have ended.
+  claim @pool.running == old @pool.running + Jobs.launch.calls.size - Runner.finish.calls.size
+  claim before Runner.finish(_, job, _, _) {
+    last Jobs.next_ended returned some((ended, _)) and ended == job
+  }
+
+  claim before Runner.interrupt(_, signal, _) { last Runner.wait returned some(signal) }
 
   // One reading of the clock ends a job and starts the next, so that launching counts as work.
   var now = Clock.monotonic()
   while not @must_abort {
+    invariant @items == old @items
+    invariant @pool.launched == old @pool.launched + Jobs.launch.calls.size
+
     @refill(now)
     if @pool.running == 0 { return }
     @sample_if_due()
-    pause = max(@next_sample - Clock.monotonic(), 0s)
-    (_, received) = tasks.race(() => @jobs.wait(), () => signals.next(wait: pause))
+    received = @wait(signals)
     now = Clock.monotonic()
     while @jobs.next_ended() is some((job, outcome)) { @finish(job, outcome, now) }
     if received is some(signal) { @interrupt(signal, now) }
@@ -99,7 +122,21 @@ fn Runner.work(edit self, signals: sockets.SignalQueue) {
   }
 }
 
+// Waits until a job has ended, a sample is due or there's a signal, which it returns.
+fn Runner.wait(edit self, signals: sockets.SignalQueue) -> unix.SignalKind? {
+  // No item is left waiting while there's room for it.
+  proved require @is_draining or @pool.launched == @pool.total or @pool.running >= @tuner.size()
+
+  pause = max(@next_sample - Clock.monotonic(), 0s)
+  (_, received) = tasks.race(() => @jobs.wait(), () => signals.next(wait: pause))
+  received
+}
+
 fn Runner.refill(edit self, now: MonotonicTime) {
+  // A pool that's too large isn't added to, and nor is one that's stopping.
+  claim @pool.running <= max(old @pool.running, @tuner.size())
+  claim if old @is_draining { Jobs.launch never called }
+
   claim @is_draining or not @pool.has_waiting() or @pool.running >= @tuner.policy.min
   claim @items == old @items and @pool.launched >= old @pool.launched
   claim Jobs.launch.calls.size == @pool.launched - old @pool.launched
@@ -186,6 +223,11 @@ fn Runner.interrupt(edit self, signal: unix.SignalKind, now: MonotonicTime) {
   @summary.signal = signal
   @is_draining = true
   log("stopping: waiting for {@pool.running} running jobs. Signal again to end them")
+}
+
+// The first signal stops the launches, and it takes another to end the jobs.
+spec fn Runner.stop_requests(self) -> Int {
+  if @must_abort { 2 } else if @interrupted_at is not none { 1 } else { 0 }
 }
 
 fn Runner.abort(edit self) {
