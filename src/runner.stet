@@ -103,6 +103,11 @@ fn Runner.work(edit self, signals: sockets.SignalQueue) {
     last Jobs.next_ended returned some((ended, _)) and ended == job
   }
 
+  // Only `tune` decides anything.
+  claim never uses Tuner.observe except [Runner.tune]
+  claim never uses Tuner.abandon_if_overdue except [Runner.tune]
+
+  // It only stops for a signal that it has received.
   claim before Runner.interrupt(_, signal, _) { last Runner.wait returned some(signal) }
 
   // One reading of the clock ends a job and starts the next, so that launching counts as work.
@@ -186,6 +191,15 @@ fn Runner.tune(edit self, now: MonotonicTime) {
   } else {
     @phase_began == old @phase_began and @meter == old @meter
   }
+
+  // The tuner is given what the meter read, and its verdict and its next step go to the log.
+  claim before Tuner.observe(_, measured) { last Meter.read returned some(measured) }
+  claim after Tuner.observe(_, _) returned some(verdict) {
+    any report.verdict(worded) returned line { worded == verdict and log(line) called }
+  }
+
+  claim @tuner == old @tuner
+    or any report.plan(worded) returned line { worded == @tuner and log(line) called }
 
   if @meter.read(now, @sampler.waits()) is some(measured) {
     log(report.measurement(@tuner.size(), measured))
