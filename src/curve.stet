@@ -6,6 +6,8 @@ import ./trial { Percent }
 pub data Point { size: Workers, throughput: Throughput }
 
 pub type Curve { pub readonly points: List<Point> = [] }
+  // A size is on record once.
+  claim every point in @points { @points.count(other => other.size == point.size) == 1 }
 
 pub data Choice { kept: Point, best: Point }
 
@@ -26,6 +28,12 @@ pub fn Curve.record(edit self, size: Workers, throughput: Throughput) {
 
 // A new observation counts for half. Taken alone, lucky ones would walk the pool up a plateau.
 pub fn Curve.averaged(self, size: Workers, latest: Throughput) -> Point {
+  claim result.size == size
+  claim result.throughput == latest or any point in @points { point.size == size }
+  claim every point in @points {
+    if point.size == size { 0 <= point.throughput + latest - 2 * result.throughput <= 1 }
+  }
+
   Point {
     size,
     throughput: if @at(size) is some(earlier) { (earlier + latest) / 2 } else { latest },
@@ -37,6 +45,7 @@ pub fn Curve.averaged(self, size: Workers, latest: Throughput) -> Point {
 pub fn Curve.choose(self, tolerance: Percent) -> Choice {
   require not @points.is_empty()
   claim @is_smallest_near_best(result.kept, tolerance)
+  claim @points.has(result.best) and @is_near_best(result.best, 0)
 
   best = @points.max_by(point => point.throughput) else panic("there's a point")
   near = @points.filter(

@@ -51,7 +51,11 @@ spec fn keeps_up_with(one: Measurement, other: Measurement, drift: Int) -> Bool 
     }
 }
 
-pub fn Trial.baseline(self) -> Throughput { (@opening.throughput + @closing.throughput) / 2 }
+pub fn Trial.baseline(self) -> Throughput {
+  claim 0 <= @opening.throughput + @closing.throughput - 2 * result <= 1
+
+  (@opening.throughput + @closing.throughput) / 2
+}
 
 // Returns what took up most of the workers that the trial added, if the readings show that.
 pub fn Trial.bottleneck(self) -> Bottleneck? {

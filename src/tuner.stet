@@ -106,6 +106,15 @@ pub fn Tuner.observe(edit self, measured: Measurement) -> Verdict? {
       }
   }
 
+  // The load has changed if the baseline is too far from the same size's record, and only then.
+  claim if result is some(:accepted(judged, _, has_load_changed)) {
+    has_load_changed == any point in old @curve.points {
+      point.size == old @kept
+        and min(point.throughput, judged.baseline()) * 100
+          < max(point.throughput, judged.baseline()) * (100 - @policy.drift)
+    }
+  }
+
   claim if result is some(:accepted(judged, _, true)) {
     @curve.points == [
       Point { size: judged.baseline_size, throughput: judged.baseline() },
@@ -142,6 +151,13 @@ pub fn Tuner.observe(edit self, measured: Measurement) -> Verdict? {
 // could fill a smaller pool, and hold up the queue for good.
 pub fn Tuner.abandon_if_overdue(edit self, elapsed: Duration) -> Workers? {
   claim @policy == old @policy and @kept == old @kept and @curve == old @curve
+
+  // Only a trial that has had ten times its baseline is given up, and the earlier size comes back.
+  claim if old @phase is :trying(size, opening) and elapsed > opening.length * 10 {
+    result == size and @size() == @kept
+  } else {
+    result is none and self == old self
+  }
 
   :trying(size, opening) = @phase else return none
   if elapsed <= opening.length * patience { return none }
