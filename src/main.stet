@@ -85,6 +85,14 @@ fn read_items(options: Options) -> List<queue.Item> {
 }
 
 fn main() -> u8 {
+  // There's one run, of the whole list, tuned as the options say for this machine.
+  claim runner.run.calls.size <= 1
+  claim before runner.run(items, _, tuning) {
+    queue.parse returned items and Options.tuning returned tuning
+  }
+
+  claim before Options.tuning(_, processors) { Process.cpu_count returned processors }
+
   options = cli.read<Options>("rush") catch e { return cli.report(e) }
   tuning = options.tuning(Process.cpu_count()) catch e { return cli.report(e) }
   words = options.command.texts()

@@ -3,7 +3,7 @@ import exec { Script }
 import random
 import sim
 import system { FakeEnv }
-import server/scenarios { CommandResult, run_command, start_command, wait, write_file }
+import server/scenarios { CommandResult, remove_file, run_command, start_command, wait, write_file }
 
 with scenarios
 
@@ -33,11 +33,12 @@ test "the list may come from standard input, and no path passes for an option" {
 }
 
 test "a job that fails is reported, and isn't tried again" {
+  code = each(1, 2, 3, 255)
   with_tool(() => {
-    Exec.register("prepare", Script { code: 3 }, ["b"])
+    Exec.register("prepare", Script { code }, ["b"])
     result = run_command("list prepare")
     expect result.exit_code == 1 and launches() == ["prepare a", "prepare b", "prepare c"]
-    expect result.stderr.contains("failed: the job for b exited with 3\n")
+    expect result.stderr.contains("failed: the job for b exited with {code}\n")
     expect result.stderr.ends_with("done: 2 succeeded, 1 failed\n")
   })
 }
@@ -78,7 +79,8 @@ test "a signal lets the running jobs finish, and says where to resume" {
 }
 
 test "a second signal ends the running jobs, unless it's a hangup or comes with the first" {
-  (is_hangup, gap, aborts) = each((false, 600ms, true), (true, 600ms, false), (false, 50ms, false))
+  (is_hangup, gap, aborts) =
+    each((false, 600ms, true), (true, 600ms, false), (false, 50ms, false), (false, 400ms, false))
   with_tool(() => {
     process = start_command("--start 2 list prepare")
     for pause in [200ms, gap] {
@@ -90,6 +92,21 @@ test "a second signal ends the running jobs, unless it's a hangup or comes with 
     expect process.stderr().contains("the job for b was aborted") == aborts
     expect process.stderr()
       .contains(if aborts { "0 succeeded, 2 failed" } else { "2 succeeded, 0 failed" })
+  })
+}
+
+test "an aborted job that ignores SIGTERM is killed three seconds later" {
+  with_tool(() => {
+    Exec.register("prepare", Script { steps: [:sleep(1h)], ignores_signals: true })
+    process = start_command("--start 1 list prepare")
+    for _ in 0..2 {
+      wait(1s)
+      process.signal(:int)
+    }
+
+    wait(2800ms)
+    expect Exec.signals.has(:term) and not Exec.signals.has(:kill) and process.exit_code() is none
+    expect process.wait_for_exit(400ms) == 130 and Exec.signals.has(:kill)
   })
 }
 
@@ -224,6 +241,15 @@ test "each file counts for its own size" {
       "measured: 1 worker, 50.00 kB/s over 8 jobs, no scheduler readings",
       "hold: 1 worker, as the bounds allow no other size",
     ]
+  })
+}
+
+test "a file that's missing counts as no bytes" {
+  with_tool(() => {
+    write_photos(11)
+    remove_file("p4")
+    expect log_of("--max 1 --window 8s")
+      .has("measured: 1 worker, 875.00 B/s over 8 jobs, no scheduler readings")
   })
 }
 

@@ -41,3 +41,11 @@ expect_exit 0 "$PROGRAM" --max 1 list sh -c 'echo "start $1"; { sleep 0.3; echo 
 session='cut -d " " -f 6 /proc/self/stat'
 expect_exit 0 "$PROGRAM" list sh -c "$session"
 [ "$(uniq out)" = "$(sh -c "$session")" ]
+
+# Jobs share the runner's error, and one that removes its file has already had it counted.
+seq 12 > list
+xargs truncate -s 1000 < list
+expect_exit 0 "$PROGRAM" --max 1 --window 1ms list sh -c 'rm "$1"; echo "removed $1" >&2' job
+grep -q '^removed 12$' log
+grep -q 'measured: 1 worker, [1-9]' log
+if grep 'counting no bytes' log; then exit 1; fi
