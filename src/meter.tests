@@ -47,3 +47,15 @@ test "the largest files at the greatest speed don't overflow" {
 
   expect meter.read(start + 9us)?.throughput == i128(Int.max_value()) * 3_600_000_000
 }
+
+test "it waits for the surplus and a job for each worker, and then for eight jobs and two each" {
+  (size, running, settling, counted) =
+    each((1, 0, 1, 8), (3, 2, 3, 8), (5, 5, 5, 10), (6, 9, 9, 12))
+  var meter = Meter(size, running, 1us), now = Clock.monotonic()
+  for ended in 1..=settling + counted {
+    now += 1s
+    meter.record(now - 500ms, now, 1000)
+    expect meter.is_settling() == (ended < settling)
+    expect (meter.read(now) is not none) == (ended == settling + counted)
+  }
+}

@@ -53,3 +53,35 @@ test "a read that fails is only excused if its thread has gone" {
   expect has_ended(10, 11, io.error("stat", :other))
   expect not has_ended(10, 10, io.error("stat", :other))
 }
+
+test "each job counts from its start or the last sample, whichever is later" {
+  early = Root { pid: 10, started: Clock.monotonic() }
+  late = Root { pid: 20, started: early.started + 3s }
+  var sampler = Sampler()
+  set_thread(10, 10, "S", 0s)
+  sampler.sample([early], early.started + 1s)
+  set_thread(20, 20, "D", 500ms)
+  sampler.sample([early, late], early.started + 4s)
+  expect sampler.waits() == Waits { queueing: 10, storage: 20 }
+}
+
+test "a new thread that has an old one's id counts in full" {
+  root = Root { pid: 10, started: Clock.monotonic() }
+  var sampler = Sampler()
+  for turn, queued in [500ms, 100ms] {
+    set_thread(10, 10, "R", queued)
+    sampler.sample([root], root.started + 1s * (turn + 1))
+  }
+
+  expect sampler.waits() == Waits { queueing: 30, storage: 0 }
+}
+
+test "a thread that ends while it's read is left out, and one that can't be read is reported" {
+  set_thread(10, 10, "R", 0s)
+  set_thread(10, 11, "R", 0s)
+  Fs.files.swap_remove("/proc/10/task/11/children")
+  expect read_tree(10).map(thread => thread.id) == [10]
+
+  Fs.denied = [each("/proc/10/task", "/proc/10/task/10/stat")]
+  expect read_tree(10) fails io.Error { reason: :denied, .. }
+}

@@ -63,7 +63,8 @@ test "a gain that came from the load easing is discarded, and the trial is repea
 }
 
 test "the scheduler's readings choose the first trial" {
-  (queueing, storage, size) = each((0, 0, 10), (30, 0, 6), (30, 60, 10), (51, 60, 6))
+  (queueing, storage, size) =
+    each((0, 0, 10), (19, 0, 10), (20, 0, 6), (30, 0, 6), (30, 60, 10), (51, 60, 6))
   var tuner = Tuner(usual, 8)
   _ = tuner.observe(measured(1000, Waits { queueing, storage }))
   expect tuner.size() == size
@@ -102,4 +103,20 @@ test "while it's crowded, a verdict still goes back to a larger size that was be
     _ = tuner.observe(measured(200 * tuner.size(), crowded))
     expect tuner.size() <= 5
   }
+}
+
+// Returns the sizes that are tried, from 64, on a machine where only `good` sizes get much done.
+fn trials_on(good: [Int], windows: Int) -> List<Int> {
+  var tuner = Tuner(usual, 64), sizes = List<Int>()
+  for _ in 0..windows {
+    _ = tuner.observe(measured(tuner.size() * if good.has(tuner.size()) { 100 } else { 1 }))
+    if tuner.phase is :trying(size, _) { sizes.push(size) }
+  }
+
+  sizes
+}
+
+test "steps of a quarter, an eighth and a sixteenth are tried both ways, anew after a move" {
+  expect trials_on([64], 13) == [80, 48, 72, 56, 68, 60, 80]
+  expect trials_on([64, 72], 8) == [80, 48, 72, 90]
 }
