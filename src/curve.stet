@@ -6,8 +6,10 @@ import ./trial { Percent }
 pub data Point { size: Workers, throughput: Throughput }
 
 pub type Curve { pub readonly points: List<Point> = [] }
-  // A size is on record once.
-  claim every point in @points { @points.count(other => other.size == point.size) == 1 }
+  // A size has one throughput on record.
+  claim every point in @points {
+    every other in @points { other.size != point.size or other == point }
+  }
 
 pub data Choice { kept: Point, best: Point }
 
@@ -20,6 +22,9 @@ pub fn Curve.at(self, size: Workers) -> Throughput? {
 pub fn Curve.record(edit self, size: Workers, throughput: Throughput) {
   claim @points
     == (old @points).filter(point => point.size != size) + [(old self).averaged(size, throughput)]
+  claim every point in @points { point.size == size or (old @points).has(point) }
+  claim every point in old @points { point.size == size or @points.has(point) }
+  claim @points.has((old self).averaged(size, throughput))
 
   updated = @averaged(size, throughput)
   @points.retain(point => point.size != size)

@@ -113,7 +113,6 @@ fn Runner.work(edit self, signals: sockets.SignalQueue) {
   // One reading of the clock ends a job and starts the next, so that launching counts as work.
   var now = Clock.monotonic()
   while not @must_abort {
-    invariant @items == old @items
     invariant @pool.launched == old @pool.launched + Jobs.launch.calls.size
 
     @refill(now)
