@@ -58,6 +58,10 @@ pub fn run(take items: List<Item>, recipe: Recipe, tuning: Tuning) -> Summary {
   claim result.resume_at is none or Runner.interrupt called or Jobs.launch returned false
   claim before Jobs.abort(_) { Runner.interrupt.calls.size >= 2 }
 
+  // Only `tune` decides anything.
+  claim never uses Tuner.observe except [Runner.tune]
+  claim never uses Tuner.abandon_if_overdue except [Runner.tune]
+
   var runner = Runner {
     pool: Pool(tuning.policy.max, items.size),
     items,
@@ -102,10 +106,6 @@ fn Runner.work(edit self, signals: sockets.SignalQueue) {
   claim before Runner.finish(_, job, _, _) {
     last Jobs.next_ended returned some((ended, _)) and ended == job
   }
-
-  // Only `tune` decides anything.
-  claim never uses Tuner.observe except [Runner.tune]
-  claim never uses Tuner.abandon_if_overdue except [Runner.tune]
 
   // It only stops for a signal that it has received.
   claim before Runner.interrupt(_, signal, _) { last Runner.wait returned some(signal) }
