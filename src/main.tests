@@ -253,6 +253,17 @@ test "a file that's missing counts as no bytes" {
   })
 }
 
+test "a worker that stalls partway through a trial doesn't make the pool grow" {
+  with_tool(() => {
+    // p48 starts a second into the trial's window, and ends just after it.
+    write_photos(150)
+    Exec.register("prepare", Script { steps: [:sleep(19500ms)] }, ["p48"])
+    log = log_of("--start 2 --window 20s")
+    expect log[3].starts_with("measured: 3 workers, 2.10 kB/s over 41 jobs")
+    expect log[6].starts_with("keep: 2 workers")
+  })
+}
+
 // FakeExec numbers its children in order, from here.
 const first_pid = 4_000_001
 
