@@ -3,6 +3,7 @@ import exec { Script }
 import random
 import sim
 import system { FakeEnv }
+import time
 import server/scenarios { CommandResult, remove_file, run_command, start_command, wait, write_file }
 
 with scenarios
@@ -413,5 +414,37 @@ test "with any mix of jobs, the pool is refilled to the logged size, and no furt
     expect launches() == List.filled_by(count, number => "prepare p{number}")
     expect process.stderr().contains("return: ")
     expect process.stderr().ends_with("{count - codes.sum()} succeeded, {codes.sum()} failed\n")
+  })
+}
+
+fn time_of(line: Str) -> Moment {
+  time.parse(line.cut(' ').0) else panic("a line has its time")
+}
+
+test "with any mix of jobs, a logged throughput is what the jobs got through" (seed: u64) {
+  sim.set_max_delay(0ms)
+  var rng = random.new(seed)
+  (count, size, window) = (120, 2 + rng.below(3), 200ms)
+  lengths =
+    List.filled_by(count, _ => 10ms * if rng.below(20) == 0 { 1 + rng.below(40) } else { 1 })
+  with_tool(() => {
+    // At a kilobyte each, a rate in kB/s is a number of jobs a second.
+    write_photos(count)
+    for number, length in lengths {
+      Exec.register("prepare", Script { steps: [:sleep(length)] }, ["p{number}"])
+    }
+
+    log = run_command("--min {size} --max {size} --window {window} list prepare").stderr.lines()
+    expect log[1].contains(" kB/s over ")
+    for at, line in log {
+      [_, "measured:", _, _, rate, "kB/s", "over", jobs, ..] = line.words().list() else continue
+      per_second = rate.to_float() else panic("a rate is a number")
+      ended = jobs.to_int() else panic("a count is a number")
+
+      // The window is no longer than its phase, and each worker may have a job across either edge.
+      phase = time_of(line) - time_of(log[at - 1])
+      expect per_second * F64(window.ms()) <= F64((ended + size) * 1000)
+      expect per_second * F64(phase.ms()) >= F64((ended - size) * 1000)
+    }
   })
 }
