@@ -3,6 +3,7 @@ import children
 import exec
 import io
 import system
+import ./meter { Unfinished }
 import ./queue { Item }
 import ./report { log }
 import ./scheduler { Root }
@@ -17,11 +18,7 @@ pub data Job { item: Item, bytes: Int, started: MonotonicTime }
 
 pub type Outcome = succeeded | failed(LogLine)
 
-pub type Jobs {
-  recipe: Recipe,
-  processes: children.Children<Job>,
-  running: Map<Item, Root> = Map(),
-}
+pub type Jobs { recipe: Recipe, processes: children.Children<Job>, pids: Map<Job, Int> = Map() }
 
 pub fn Recipe.check_exists(self) { exec.check_exists(exec.any_program(@program, @arguments)) }
 
@@ -56,24 +53,29 @@ pub fn Jobs.launch(edit self, item: Item, now: MonotonicTime) -> Bool {
   can_continue = started is :started(_) | :failed(:too_large)
   if not @processes.add(job, started, stop: stop) { panic("an item was launched twice") }
 
-  if @processes.child(job) is some(child) {
-    @running[item] = Root { pid: Exec.pid(child), started: now }
-  }
+  if @processes.child(job) is some(child) { @pids[job] = Exec.pid(child) }
 
   can_continue
 }
 
 fn size_of(path: Path) -> Int { io.stat(path)?.size else fail io.error(path, :missing) }
 
-pub fn Jobs.roots(self) -> List<Root> { @running.values() }
-pub fn Jobs.running_items(self) -> List<Item> { @running.keys() }
+pub fn Jobs.roots(self) -> List<Root> {
+  @pids.map((job, pid) => Root { pid, started: job.started })
+}
+
+pub fn Jobs.running_items(self) -> List<Item> { @pids.map((job, _) => copy job.item) }
+
+pub fn Jobs.unfinished(self) -> List<Unfinished> {
+  @pids.map((job, _) => Unfinished { started: job.started, bytes: job.bytes })
+}
 
 // Waits until a job has ended. It's safe to cancel.
 pub fn Jobs.wait(edit self) { @processes.wait() }
 
 pub fn Jobs.next_ended(edit self) -> (Job, Outcome)? {
   :exited(job, result) = try @processes.next() else panic("jobs have no pipes")
-  @running.swap_remove(job.item)
+  @pids.swap_remove(job)
   (job, outcome_of(result.status))
 }
 

@@ -1,8 +1,8 @@
 // Measures the throughput of a full pool of one size.
 //
 // Dividing the finished bytes by the window's length would be off by up to a whole wave of jobs,
-// which is more than a slightly larger pool gains. So this divides them by the worker time that
-// they took, and multiplies by the number of workers (Little's law).
+// which is more than a slightly larger pool gains. So a job that lies across either edge of the
+// window counts for its part inside.
 import ./pool { Workers }
 import ./scheduler { Waits }
 
@@ -11,18 +11,21 @@ pub type Throughput = i128 where it >= 0
 
 pub data Measurement { throughput: Throughput, waits: Waits?, jobs: Int, length: Duration }
 
+// A job that's still running, and the size of its file.
+pub data Unfinished { started: MonotonicTime, bytes: Int }
+
 // A window stays open until this many jobs have ended in it, and two for each worker.
 const min_jobs = 8
 
 type Window {
   opened: MonotonicTime,
-  // How many of the jobs that were running when it opened still are.
-  stragglers: Size,
   jobs: Int = 0,
-  // Bytes times microseconds in an hour, so that a part of a small file isn't rounded away.
   scaled_bytes: i128 = 0,
   worker_time: Duration = 0s,
 }
+
+// Bytes times microseconds in an hour, so that a part of a small file isn't rounded away.
+fn scaled(bytes: Int) -> i128 { i128(bytes) * 1h.micros() }
 
 type Stage = settling(jobs_left: Int) | open(Window)
 
@@ -38,7 +41,7 @@ pub fn Meter.new(size: Workers, running: Size, min_length: Duration) -> Meter {
 pub fn Meter.record(edit self, started: MonotonicTime, ended: MonotonicTime, bytes: Int) {
   match edit @stage {
     :settling(jobs_left) if jobs_left > 1 => jobs_left -= 1
-    :settling(_) => @stage = :open(Window { opened: ended, stragglers: @size })
+    :settling(_) => @stage = :open(Window { opened: ended })
     :open(window) => window.record(started, ended, bytes)
   }
 }
@@ -46,9 +49,8 @@ pub fn Meter.record(edit self, started: MonotonicTime, ended: MonotonicTime, byt
 fn Window.record(edit self, started: MonotonicTime, ended: MonotonicTime, bytes: Int) {
   if ended <= @opened { return }
   inside = ended - max(started, @opened)
-  var credit = i128(bytes) * 1h.micros()
+  var credit = scaled(bytes)
   if started <= @opened {
-    @stragglers -= 1
     credit = credit.mul_div(inside.micros(), (ended - started).micros(), :half_even)
       else panic("a part is no larger than the whole")
   }
@@ -58,16 +60,29 @@ fn Window.record(edit self, started: MonotonicTime, ended: MonotonicTime, bytes:
   @worker_time += inside
 }
 
+// Estimates a running job's scaled bytes. It's taken to keep the pace of those that have ended, but
+// only to the end of its file, or a stalled worker would look as useful as any other.
+fn Window.progress_of(self, job: Unfinished, now: MonotonicTime) -> i128 {
+  // One that has held a worker for the whole window has shown no progress at all.
+  if job.started <= @opened { return 0 }
+  at_pace = @scaled_bytes.mul_div((now - job.started).micros(), @worker_time.micros(), :floor)
+  if at_pace is some(done) and done < scaled(job.bytes) { done } else { scaled(job.bytes) }
+}
+
 pub fn Meter.is_settling(self) -> Bool { @stage is :settling(_) }
 
 // Returns none until the window has seen enough.
-pub fn Meter.read(self, now: MonotonicTime, waits: Waits? = none) -> Measurement? {
+pub fn Meter.read(
+  self,
+  now: MonotonicTime,
+  running: [Unfinished],
+  waits: Waits? = none,
+) -> Measurement? {
   :open(window) = @stage else return none
   length = now - window.opened
   if length < @min_length or window.jobs < max(min_jobs, 2 * @size) { return none }
 
-  // A straggler held a worker throughout, and completed nothing.
-  worker_time = window.worker_time + length * window.stragglers
-  throughput = window.scaled_bytes * @size / worker_time.micros()
+  scaled_bytes = window.scaled_bytes + running.sum(job => window.progress_of(job, now))
+  throughput = scaled_bytes / length.micros()
   Measurement { throughput, waits, jobs: window.jobs, length }
 }

@@ -1,10 +1,12 @@
-// Has `busy` workers each complete 1,000 bytes every `job_time`, all at the same moments.
+// Has `busy` workers each complete 1,000 bytes every `job_time`, all at the same moments. The
+// others are stuck throughout.
 fn measure_waves(take meter: Meter, busy: Int, job_time: Duration) -> Measurement {
   var now = Clock.monotonic()
+  stuck = List.filled(meter.size - busy, Unfinished { started: now, bytes: 1000 })
   loop {
     now += job_time
     for _ in 0..busy { meter.record(now - job_time, now, 1000) }
-    if meter.read(now) is some(measurement) { return measurement }
+    if meter.read(now, stuck) is some(measurement) { return measurement }
   }
 }
 
@@ -35,7 +37,19 @@ test "a job that began before the window counts for its part inside" {
   }
 
   meter.record(opened - 92s, opened + 8s, 100_000)
-  expect meter.read(opened + 8s)?.throughput == 2 * 1000 * 3600
+  expect meter.read(opened + 8s, [])?.throughput == 2 * 1000 * 3600
+}
+
+test "a running job counts at the others' pace, and for no more than its file" {
+  (bytes, counted) = each((0, 0), (1000, 1000), (3999, 3999), (4001, 4000), (Int.max_value(), 4000))
+  var meter = Meter(2, 0, 8s)
+  opened = Clock.monotonic()
+  for second in -1..=8 {
+    meter.record(opened + 1s * (second - 1), opened + 1s * second, 1000)
+  }
+
+  running = Unfinished { started: opened + 4s, bytes }
+  expect meter.read(opened + 8s, [running])?.throughput == (8000 + counted) * 3600 / 8
 }
 
 test "the largest files at the greatest speed don't overflow" {
@@ -45,7 +59,7 @@ test "the largest files at the greatest speed don't overflow" {
     meter.record(start + 1us * tick, start + 1us * (tick + 1), Int.max_value())
   }
 
-  expect meter.read(start + 9us)?.throughput == i128(Int.max_value()) * 3_600_000_000
+  expect meter.read(start + 9us, [])?.throughput == i128(Int.max_value()) * 3_600_000_000
 }
 
 test "it waits for the surplus and a job for each worker, and then for eight jobs and two each" {
@@ -56,6 +70,6 @@ test "it waits for the surplus and a job for each worker, and then for eight job
     now += 1s
     meter.record(now - 500ms, now, 1000)
     expect meter.is_settling() == (ended < settling)
-    expect (meter.read(now) is not none) == (ended == settling + counted)
+    expect (meter.read(now, []) is not none) == (ended == settling + counted)
   }
 }

@@ -200,7 +200,7 @@ fn Runner.tune(edit self, now: MonotonicTime) {
   claim @tuner == old @tuner
     or any report.plan(worded) returned line { worded == @tuner and log(line) called }
 
-  if @meter.read(now, @sampler.waits()) is some(measured) {
+  if @meter.read(now, @jobs.unfinished(), @sampler.waits()) is some(measured) {
     log(report.measurement(@tuner.size(), measured))
     if @tuner.observe(measured) is some(verdict) { log(report.verdict(verdict)) }
   } else if @tuner.abandon_if_overdue(now - @phase_began) is some(size) {
