@@ -293,6 +293,27 @@ test "a measurement has the scheduler's readings from its own window, and no oth
   })
 }
 
+// Like `log_of`, but reads of /proc are held up for a time, as when the runner has to queue too.
+fn log_with_slow_sample(options: Str, delay: Duration, length: Duration) -> List<Text> {
+  sim.set_max_delay(0ms)
+  process = start_command("{options} list prepare")
+  wait(delay)
+  scenarios.set_disk_fault(:stalled("/proc"))
+  wait(length)
+  scenarios.set_disk_fault(:ok)
+  expect process.wait_for_exit(1m) == 0
+  without_times(process.stderr())
+}
+
+test "a sample that's held up doesn't let a crowded pool grow" {
+  with_tool(() => {
+    write_photos(11)
+    write_readings(0, 10, "R", 900ms)
+    log = log_with_slow_sample("--start 1 --window 8s", 0s, 500ms)
+    expect log[2] == "hold: 1 worker, as the processors are too crowded to try more"
+  })
+}
+
 test "readings that can't be had are warned of once, and the run goes on without them" {
   with_tool(() => {
     write_photos(11)
