@@ -314,6 +314,17 @@ test "a sample that's held up doesn't let a crowded pool grow" {
   })
 }
 
+test "every measurement has readings, whenever a sample is held up and for however long" {
+  (delay, length) = (100ms * each(0, 9, 10, 11, 49, 50, 89, 95), each(100ms, 1s, 20s))
+  with_tool(() => {
+    write_photos(20)
+    write_readings(0, 19, "R", 900ms)
+    log = log_with_slow_sample("--max 1 --window 8s", delay, length)
+    expect log.count(line => line.starts_with("measured")) == 2
+    expect log.count(line => line.contains("queueing")) == 2
+  })
+}
+
 test "readings that can't be had are warned of once, and the run goes on without them" {
   with_tool(() => {
     write_photos(11)
