@@ -23,6 +23,7 @@
 - If a job can't be started, as when the system is out of processes or descriptors, it counts as failed. The run then launches no more, waits for the others, and logs where to resume.
 - A measurement begins once any surplus jobs, and one more for each worker, have ended. It lasts until at least eight jobs, and two for each worker, have ended.
 - A job that began before a measurement counts for its part inside, or for nothing if it outlasts it. One that began inside and is still running is taken to keep the others' pace, up to the size of its file.
+- /proc is sampled at most every 20 ms, and less often when that's slow, but always once half of a measurement's `--window` has passed.
 - A trial's step is a quarter, an eighth or a sixteenth of the pool, and at least one worker.
 - Baselines also disagree if their queueing or their storage waits differ by more than 20 percentage points. Without scheduler readings, throughput alone decides.
 - A trial that takes ten times as long as its baseline is abandoned, so that stuck jobs can't hold up the queue.

@@ -71,6 +71,12 @@ fn Window.progress_of(self, job: Unfinished, now: MonotonicTime) -> i128 {
 
 pub fn Meter.is_settling(self) -> Bool { @stage is :settling(_) }
 
+// Halfway through the window's least length, once it has opened.
+pub fn Meter.midpoint(self) -> MonotonicTime? {
+  :open(window) = @stage else return none
+  window.opened + @min_length / 2
+}
+
 // Returns none until the window has seen enough.
 pub fn Meter.read(
   self,

@@ -21,7 +21,7 @@ pub data Summary {
 }
 
 // The pause after a sample of /proc is this many times as long as the sample took, or the minimum.
-// So sampling takes at most 2% of one processor, however large the pool.
+// So sampling takes at most 2% of one processor, besides the one sample that each window is owed.
 const sample_pause_factor = 50
 const min_sample_pause = 20ms
 
@@ -38,7 +38,8 @@ type Runner {
   phase_began: MonotonicTime,
   meter: Meter,
   sampler: Sampler,
-  next_sample: MonotonicTime = MonotonicTime.distant_past(),
+  last_sample: MonotonicTime = MonotonicTime.distant_past(),
+  sample_pause_ends: MonotonicTime = MonotonicTime.distant_past(),
   has_sampling_failed: Bool = false,
   summary: Summary = Summary {},
   // Whether it has stopped launching, and only waits for the jobs that are running.
@@ -131,7 +132,7 @@ fn Runner.wait(edit self, signals: sockets.SignalQueue) -> unix.SignalKind? {
   // No item is left waiting while there's room for it.
   proved require @is_draining or @pool.launched == @pool.total or @pool.running >= @tuner.size()
 
-  pause = max(@next_sample - Clock.monotonic(), 0s)
+  pause = max(@next_sample() - Clock.monotonic(), 0s)
   (_, received) = tasks.race(() => @jobs.wait(), () => signals.next(wait: pause))
   received
 }
@@ -214,16 +215,27 @@ fn Runner.tune(edit self, now: MonotonicTime) {
   @phase_began = now
 }
 
+// On a crowded machine the runner queues too, so a pause can outlast several windows. Each window
+// gets a sample at its midpoint all the same, or the crowding would go unseen.
+fn Runner.next_sample(self) -> MonotonicTime {
+  if @meter.midpoint() is some(midpoint) and @last_sample < midpoint {
+    min(@sample_pause_ends, midpoint)
+  } else {
+    @sample_pause_ends
+  }
+}
+
 fn Runner.sample_if_due(edit self) {
   began = Clock.monotonic()
-  if began < @next_sample { return }
+  if began < @next_sample() { return }
   _ = @sampler.sample(@jobs.roots(), began) catch e {
     if not @has_sampling_failed { log("warning: some scheduler readings will be missing: {e}") }
     @has_sampling_failed = true
   }
 
   ended = Clock.monotonic()
-  @next_sample = ended + max(min_sample_pause, (ended - began) * sample_pause_factor)
+  @last_sample = began
+  @sample_pause_ends = ended + max(min_sample_pause, (ended - began) * sample_pause_factor)
 }
 
 fn Runner.interrupt(edit self, signal: unix.SignalKind, now: MonotonicTime) {
