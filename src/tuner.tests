@@ -62,6 +62,15 @@ test "a gain that came from the load easing is discarded, and the trial is repea
   expect tuner.kept == 4 and tuner.size() == 5
 }
 
+test "jobs with many threads are tuned too, though their queueing is in the thousands" {
+  var tuner = Tuner(usual, 6)
+  for queueing in [2409, 2337, 2176] {
+    _ = tuner.observe(measured(7920, Waits { queueing, storage: 0 }))
+  }
+
+  expect tuner.kept == 5
+}
+
 test "the scheduler's readings choose the first trial" {
   (queueing, storage, size) =
     each((0, 0, 10), (19, 0, 10), (20, 0, 6), (30, 0, 6), (30, 60, 10), (51, 60, 6))
