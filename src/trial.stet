@@ -27,6 +27,13 @@ pub fn agree(a: Throughput, b: Throughput, drift: Percent) -> Bool {
 pub fn Trial.flaw(self, drift: Percent) -> Flaw? {
   claim (result is none) == @has_steady_baselines(drift)
 
+  // Sampled readings that are within a tenth of each other never cost a trial, however large they
+  // are. Otherwise noise alone could stop the tuning.
+  claim if @opening.waits is some(first) and @closing.waits is some(second) {
+    not (result is some(:queueing_moved) and is_within_a_tenth(first.queueing, second.queueing))
+      and not (result is some(:storage_moved) and is_within_a_tenth(first.storage, second.storage))
+  }
+
   if @opening.throughput == 0 or @closing.throughput == 0 { return :no_bytes }
   if not agree(@opening.throughput, @closing.throughput, drift) { return :throughput_moved }
   if @opening.waits is some(first) and @closing.waits is some(second) {
@@ -36,6 +43,8 @@ pub fn Trial.flaw(self, drift: Percent) -> Flaw? {
 
   none
 }
+
+spec fn is_within_a_tenth(a: Int, b: Int) -> Bool { 10 * min(a, b) >= 9 * max(a, b) }
 
 pub spec fn Trial.has_steady_baselines(self, drift: Int) -> Bool {
   keeps_up_with(@opening, @closing, drift) and keeps_up_with(@closing, @opening, drift)
