@@ -25,7 +25,7 @@
 - A job that began before a measurement counts for its part inside, or for nothing if it outlasts it. One that began inside and is still running is taken to keep the others' pace, up to the size of its file.
 - /proc is sampled at most every 20 ms, and less often when that's slow, but always once half of a measurement's `--window` has passed.
 - A trial's step is a quarter, an eighth or a sixteenth of the pool, and at least one worker.
-- Baselines also disagree if their queueing or their storage waits differ by more than 20 percentage points. Without scheduler readings, throughput alone decides.
+- Baselines also disagree if their queueing or their storage waits differ by more than 20 percentage points, and by more than a fifth of the larger. Without scheduler readings, throughput alone decides.
 - A trial that takes ten times as long as its baseline is abandoned, so that stuck jobs can't hold up the queue.
 - Each new throughput at a size is averaged with the one on record. The record is dropped when an accepted trial's baseline differs from it by more than `--drift`.
 - A second signal is ignored if it's SIGHUP, or comes within half a second of the first. Aborted jobs get SIGTERM, and SIGKILL three seconds later.

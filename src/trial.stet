@@ -15,12 +15,18 @@ pub data Trial {
 pub type Flaw = no_bytes | throughput_moved | queueing_moved | storage_moved
 pub type Bottleneck = processors | storage
 
-// In percentage points. The waits are sampled, so they're rougher than the throughput.
+// The waits are sampled, so they're rougher than the throughput.
 const max_wait_drift = 20
 
 // Whether they differ by no more than `drift` percent of the larger.
 pub fn agree(a: Throughput, b: Throughput, drift: Percent) -> Bool {
   (max(a, b) - min(a, b)) * 100 <= max(a, b) * drift
+}
+
+// Up to 100, the limit is in percentage points. Jobs with many threads can queue for thousands of
+// percent, and the noise grows with that, so beyond 100 it's a share of the larger reading.
+fn waits_agree(a: Size, b: Size) -> Bool {
+  (a - b).abs() <= max_wait_drift or agree(a, b, max_wait_drift)
 }
 
 // Returns why the trial has to be discarded, if it does.
@@ -37,8 +43,8 @@ pub fn Trial.flaw(self, drift: Percent) -> Flaw? {
   if @opening.throughput == 0 or @closing.throughput == 0 { return :no_bytes }
   if not agree(@opening.throughput, @closing.throughput, drift) { return :throughput_moved }
   if @opening.waits is some(first) and @closing.waits is some(second) {
-    if (first.queueing - second.queueing).abs() > max_wait_drift { return :queueing_moved }
-    if (first.storage - second.storage).abs() > max_wait_drift { return :storage_moved }
+    if not waits_agree(first.queueing, second.queueing) { return :queueing_moved }
+    if not waits_agree(first.storage, second.storage) { return :storage_moved }
   }
 
   none
@@ -54,11 +60,13 @@ spec fn keeps_up_with(one: Measurement, other: Measurement, drift: Int) -> Bool 
   one.throughput > 0
     and one.throughput * 100 >= other.throughput * (100 - drift)
     and if one.waits is some(mine) and other.waits is some(theirs) {
-      mine.queueing + 20 >= theirs.queueing and mine.storage + 20 >= theirs.storage
+      is_nearly(mine.queueing, theirs.queueing) and is_nearly(mine.storage, theirs.storage)
     } else {
       true
     }
 }
+
+spec fn is_nearly(mine: Int, theirs: Int) -> Bool { mine + 20 >= theirs or mine * 5 >= theirs * 4 }
 
 pub fn Trial.baseline(self) -> Throughput {
   claim 0 <= @opening.throughput + @closing.throughput - 2 * result <= 1

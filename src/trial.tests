@@ -23,6 +23,12 @@ test "the waits show a change in load that the throughput doesn't" {
   expect between(measured(1000, 90), unseen).flaw(10) is none
 }
 
+test "above 100%, queueing may differ by a fifth of the larger, and no more" {
+  expect between(measured(1000, 2000), measured(1000, 1600)).flaw(10) is none
+  expect between(measured(1000, 1599), measured(1000, 2000)).flaw(10) == :queueing_moved
+  expect between(measured(1000, 100), measured(1000, 79)).flaw(10) == :queueing_moved
+}
+
 test "the bottleneck is what the added workers wait for" {
   steady = between(measured(1000, 2, 60), measured(1000, 2, 60))
   expect Trial { ..steady, during: measured(1000, 21, 48) }.bottleneck() == :processors
