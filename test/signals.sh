@@ -53,6 +53,13 @@ kill -TERM $rush
 expect_stopped
 test -e a.aborted -a -e b.aborted
 
+# The first job sends the signal, long before a pool this wide is full.
+status=0
+seq 1000 | sh -c 'RUSH=$$ exec "$@"' sh \
+  "$PROGRAM" --start 1000 - sh -c '[ "$1" != 1 ] || kill $RUSH' job 2> log || status=$?
+test $status = 143
+grep -q 'not launched: line ' log || { echo 'the signal did not stop the launches'; exit 1; }
+
 # From here on the work is done by a child of the job, as it is under `sh -c`. This one takes a
 # while to clean up, and then refuses to end. It holds a lock for as long as it's alive.
 cat > worker <<'END'
