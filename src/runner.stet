@@ -142,6 +142,12 @@ fn Runner.refill(edit self, now: MonotonicTime) {
   claim @pool.running <= max(old @pool.running, @tuner.size())
   claim if old @is_draining { Jobs.launch never called }
 
+  // It checks for a signal before each launch, and only launches if there was none.
+  claim before Jobs.launch(_, _, _) {
+    sockets.SignalQueue.next.calls.size > Jobs.launch.calls.size
+      and last sockets.SignalQueue.next returned none
+  }
+
   claim @is_draining or not @pool.has_waiting() or @pool.running >= @tuner.policy.min
   claim @items == old @items and @pool.launched >= old @pool.launched
   claim Jobs.launch.calls.size == @pool.launched - old @pool.launched
