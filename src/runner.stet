@@ -109,14 +109,16 @@ fn Runner.work(edit self, signals: sockets.SignalQueue) {
   }
 
   // It only stops for a signal that it has received.
-  claim before Runner.interrupt(_, signal, _) { last Runner.wait returned some(signal) }
+  claim before Runner.interrupt(_, signal, _) {
+    last sockets.SignalQueue.next returned some(signal)
+  }
 
   // One reading of the clock ends a job and starts the next, so that launching counts as work.
   var now = Clock.monotonic()
   while not @must_abort {
     invariant @pool.launched == old @pool.launched + Jobs.launch.calls.size
 
-    @refill(now)
+    @refill(signals, now)
     if @pool.running == 0 { return }
     @sample_if_due()
     received = @wait(signals)
@@ -137,7 +139,7 @@ fn Runner.wait(edit self, signals: sockets.SignalQueue) -> unix.SignalKind? {
   received
 }
 
-fn Runner.refill(edit self, now: MonotonicTime) {
+fn Runner.refill(edit self, signals: sockets.SignalQueue, now: MonotonicTime) {
   // A pool that's too large isn't added to, and nor is one that's stopping.
   claim @pool.running <= max(old @pool.running, @tuner.size())
   claim if old @is_draining { Jobs.launch never called }
@@ -156,6 +158,12 @@ fn Runner.refill(edit self, now: MonotonicTime) {
   }
 
   while not @is_draining {
+    // Filling a wide pool can take seconds.
+    if signals.next(wait: 0s) is some(signal) {
+      @interrupt(signal, Clock.monotonic())
+      continue
+    }
+
     position = @pool.admit(@tuner.size()) else return
 
     // Carrying on would use up the whole queue in seconds, with nothing done.
