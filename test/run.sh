@@ -19,6 +19,12 @@ find photos -type f -print0 > list
 expect_exit 0 "$PROGRAM" --null list sh -c 'echo "$(cat "$1")"' job
 [ "$(grep -c photo out)" = 4 ]
 
+# A job gets a path as it's listed, so it can take off the folder that find was given.
+mkdir copies
+find photos/. -name 'a b' > list
+expect_exit 0 "$PROGRAM" list sh -c 'cp "$1" "copies/${1#photos/./}"' job
+test -e 'copies/a b'
+
 # A job can't read the runner's input.
 echo 'photos/a b' > list
 echo secret | expect_exit 0 "$PROGRAM" list sh -c cat
