@@ -33,6 +33,16 @@ test "the list may come from standard input, and no path passes for an option" {
   })
 }
 
+test "a job gets its path as it's listed, or with ./ if that's needed" (choices: List<u8>) {
+  pieces: List<Text> = ["/", "/.", ".", "a", "-", "+", "@", " ", "\\", ":", "é"]
+  name = choices.first_items(12).map(choice => copy pieces[choice % pieces.size]).join("") + "x"
+  with_tool(() => {
+    expect run_command("- prepare", input: name).exit_code == 0
+    is_like_an_option = ["-", "+", "@"].any(sign => name.starts_with(sign))
+    expect launches() == [if is_like_an_option { "prepare ./{name}" } else { "prepare {name}" }]
+  })
+}
+
 test "a job that fails is reported, and isn't tried again" {
   code = each(1, 2, 3, 255)
   with_tool(() => {
