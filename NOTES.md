@@ -17,6 +17,7 @@
 
 ## Other rules
 - The whole list is read before anything runs. Empty lines are skipped, and so is a path that's spelled exactly like an earlier one.
+- A job gets its path as it's spelled in the list, with `./` in front if it begins with `-`, `+` or `@`.
 - Jobs share the runner's output and error, and get no input. They have no time limit, and one that fails isn't tried again. If the runner is killed, so are they and all the processes that they started.
 - A job lasts until every process that it started has ended.
 - A file whose size can't be read is still launched, with a warning, and counts as no bytes.

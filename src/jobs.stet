@@ -32,17 +32,15 @@ pub fn Jobs.launch(edit self, item: Item, now: MonotonicTime) -> Bool {
   claim exec.start.calls.size == 1
   claim before children.Children<Job>.add(timeout: limit) { limit == forever }
 
-  path = system.any_path(item.name)
-
   // The size is taken first, since the job may replace or remove its file. One that can't be
   // found is still launched, since that's for the user's program to judge.
-  bytes = size_of(path) catch e {
+  bytes = size_of(system.any_path(item.name)) catch e {
     log("warning: counting no bytes for {e}")
     0
   }
 
   job = Job { item, bytes, started: now }
-  command = exec.any_program(@recipe.program, @recipe.arguments + [exec.path_argument(path)])
+  command = exec.any_program(@recipe.program, @recipe.arguments + [argument_for(item.name)])
 
   // As a tree, a job doesn't get the terminal's Ctrl-C, and all its processes die with the runner.
   // :tree_until_exit won't do, since it starts a session. Linux may share the processors equally
@@ -56,6 +54,11 @@ pub fn Jobs.launch(edit self, item: Item, now: MonotonicTime) -> Bool {
   if @processes.child(job) is some(child) { @pids[job] = Exec.pid(child) }
 
   can_continue
+}
+
+// Like exec.path_argument, but that takes a Path, which would drop each /./ from the name.
+fn argument_for(name: Str) -> Text {
+  if name.get(0) is some('-' | '+' | '@') { "./{name}" } else { name }
 }
 
 fn size_of(path: Path) -> Int { io.stat(path)?.size else fail io.error(path, :missing) }
