@@ -1,10 +1,15 @@
 # Notes
 
 ## Open questions
-- **Does "launched once" reach across runs?** It's taken to mean within one run. Nothing is saved, and a run that stops early says where in the list to resume.
+- **Does "launched once" reach across runs?** It's taken to mean within one run. Nothing is saved, and a run that stops early says where in the list to resume. That's only in the log, so it's lost if Ctrl-C also ends the log's reader, as with `2>&1 | tee`.
 - **How near is "near the best", and how much disagreement is "too much"?** The spec gives no numbers. They're 5% and 10% unless the user chooses others.
 - **May the pool gain throughput at the other work's expense?** Only up to a point. No larger pool is tried while jobs queue for processors more than half the time, unless the user raises `--max-queueing`. That limits trials and not verdicts. The spec says to keep the smallest pool near the best observed throughput, so a verdict may move to a larger size that has been measured, however crowded the processors are. Should the limit overrule that?
 - **What about a job that leaves a process in the background?** It's taken to be still working, so it keeps its worker and nothing is killed. A job that starts a daemon therefore never ends, and the daemon has to be started before the run.
+- **Should a job that can't start end the run?** It does, even if only a trial of a larger pool ran the system out of processes or descriptors. Its photo is logged as failed, and the line to resume from comes after it. The alternative is to put it back, and carry on with fewer workers.
+- **Should the pool grow when all its jobs are stuck?** It doesn't, since nothing is measured until jobs end. So if one worker is kept, one hung job holds up the queue, with nothing in the log.
+- **Should old results expire?** They're only dropped after a sudden change in load. If the machine slows gradually, they look better than new ones, and the size wanders: on a model, between 15 and 22 workers where 16 were right.
+- **Should a trial look further than one step?** It doesn't, so with a `--tolerance` of 20 or more, a pool of 4 stays at 4, even if 16 would be four times as fast.
+- **Should the second baseline wait for all of the trial's jobs?** It doesn't, since one may be stuck. So a very slow job from a larger pool can lower that baseline, and the larger pool may be kept for no gain.
 
 ## Rules that must always hold
 1. I never have more jobs running than my maximum, and while photos are waiting the pool is refilled to at least my minimum.
@@ -18,7 +23,7 @@
 ## Other rules
 - The whole list is read before anything runs. Empty lines are skipped, and so is a path that's spelled exactly like an earlier one.
 - A job gets its path as it's spelled in the list, with `./` in front if it begins with `-`, `+` or `@`.
-- Jobs share the runner's output and error, and get no input. They have no time limit, and one that fails isn't tried again. If the runner is killed, so are they and all the processes that they started.
+- Jobs share the runner's output and error, and get no input. They have no time limit, and one that fails isn't tried again. One that needs the terminal, as to ask for a password, is ended and counts as failed. If the runner is killed, so are they and all the processes that they started, unless their helpers are killed with it.
 - A job lasts until every process that it started has ended.
 - A file whose size can't be read is still launched, with a warning, and counts as no bytes.
 - If a job can't be started, as when the system is out of processes or descriptors, it counts as failed. The run then launches no more, waits for the others, and logs where to resume.
@@ -27,6 +32,6 @@
 - /proc is sampled at most every 20 ms, and less often when that's slow, but always once half of a measurement's `--window` has passed.
 - A trial's step is a quarter, an eighth or a sixteenth of the pool, and at least one worker.
 - Baselines also disagree if their queueing or their storage waits differ by more than 20 percentage points, and by more than a fifth of the larger. Without scheduler readings, throughput alone decides.
-- A trial that takes ten times as long as its baseline is abandoned, so that stuck jobs can't hold up the queue.
+- A trial that takes ten times as long as its baseline is abandoned, so that stuck jobs can't keep the pool at a trial's smaller size.
 - Each new throughput at a size is averaged with the one on record. The record is dropped when an accepted trial's baseline differs from it by more than `--drift`.
 - A second signal is ignored if it's SIGHUP, or comes within half a second of the first. Aborted jobs get SIGTERM, and SIGKILL three seconds later.
