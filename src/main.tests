@@ -490,3 +490,24 @@ test "with any mix of jobs, a logged throughput is what the jobs got through" (s
     }
   })
 }
+
+// Has the next start of this photo's job refused.
+fn refuse_once(name: Str) {
+  Exec.register_once("prepare", Script { runnable: false }, [name])
+}
+
+test "a refusal ends a trial of a larger pool, and not the run" {
+  with_tool(() => {
+    // The trial begins by launching p10, p11 and p12.
+    write_photos(16)
+    refuse_once("p12")
+    expect log_of("--start 2 --window 4s")[2..] == [
+      "try: 3 workers in place of 2",
+      "warning: the job for p12 couldn't start: it isn't a program",
+      "abandon: the trial of 3 had a start refused",
+      "baseline: 2 workers",
+      "done: 16 succeeded, 0 failed",
+    ]
+    expect launches()[11..15] == ["prepare p11", "prepare p12", "prepare p12", "prepare p13"]
+  })
+}
