@@ -511,3 +511,35 @@ test "a refusal ends a trial of a larger pool, and not the run" {
     expect launches()[11..15] == ["prepare p11", "prepare p12", "prepare p12", "prepare p13"]
   })
 }
+
+test "whatever is refused, photos before the resume line start once, and no others" (seed: u64) {
+  var rng = random.new(seed)
+  count = 40
+  lengths = List.filled_by(count, _ => 1ms * (10 + rng.below(50)))
+  refusals = List.filled_by(count, _ => if rng.below(8) == 0 { 1 + rng.below(3) } else { 0 })
+  (start, signal_after) = (1 + rng.below(6), 1ms * (50 + rng.below(1000)))
+  with_tool(() => {
+    write_photos(count)
+    for number, length in lengths {
+      Exec.register("prepare", Script { steps: [:sleep(length)] }, ["p{number}"])
+      for _ in 0..refusals[number] { refuse_once("p{number}") }
+    }
+
+    process = start_command("--start {start} --window 50ms list prepare")
+    wait(signal_after)
+    is_signaled = process.exit_code() is none
+    if is_signaled { process.signal(:term) }
+    exit_code = process.wait_for_exit(1m)
+
+    resume_at = process.stderr().cut_text("not launched: line ").1?.words().first()?.to_int()
+    done = (resume_at else count + 1) - 1
+    for number in 0..count {
+      attempts = launches().count(launch => launch == "prepare p{number}")
+      expect max(attempts - refusals[number], 0) == if number < done { 1 } else { 0 }
+    }
+
+    expect Exec.calls.map(words => words[1][1..].to_int() else panic("it's p1, say")).is_sorted()
+    expect process.stderr().contains("done: {done} succeeded, 0 failed\n")
+    expect exit_code == if is_signaled { 143 } else if done < count { 1 } else { 0 }
+  })
+}
