@@ -3,6 +3,7 @@ import children
 import exec
 import io
 import system
+import unix
 import ./meter { Unfinished }
 import ./queue { Item }
 import ./report { log }
@@ -16,6 +17,11 @@ pub data Recipe { program: Text, arguments: List<Text> }
 
 pub data Job { item: Item, bytes: Int, started: MonotonicTime }
 
+pub type Launch =
+  | launched          // It has started, or its path is so long that it never could.
+  | uncertain         // The start broke off, and the program may have run until then.
+  | refused(LogLine)  // Nothing ran, so it's safe to try again.
+
 pub type Outcome = succeeded | failed(LogLine)
 
 pub type Jobs { recipe: Recipe, processes: children.Children<Job>, pids: Map<Job, Int> = Map() }
@@ -26,16 +32,18 @@ pub fn Jobs.new(recipe: Recipe) -> Jobs {
   Jobs { recipe, processes: children.Children<Job>.new(max_queued_bytes: 0) }
 }
 
-// Returns false if the job couldn't start, and the next one probably couldn't either. In any case
-// `next_ended` will report it.
-pub fn Jobs.launch(edit self, item: Item, now: MonotonicTime) -> Bool {
+// Unless it's refused, the job counts as running until `next_ended` reports it.
+pub fn Jobs.launch(edit self, item: Item, now: MonotonicTime) -> Launch {
   claim exec.start.calls.size == 1
+  claim (result is :launched) == (exec.start returned :started(_) | :failed(:too_large))
+  claim children.Children<Job>.add.calls.size == if result is :refused(_) { 0 } else { 1 }
   claim before children.Children<Job>.add(timeout: limit) { limit == forever }
 
   // The size is taken first, since the job may replace or remove its file. One that can't be
   // found is still launched, since that's for the user's program to judge.
+  var size_error: io.Error? = none
   bytes = size_of(system.any_path(item.name)) catch e {
-    log("warning: counting no bytes for {e}")
+    size_error = e
     0
   }
 
@@ -47,13 +55,30 @@ pub fn Jobs.launch(edit self, item: Item, now: MonotonicTime) -> Bool {
   // among sessions, whatever their niceness, and the jobs would crowd out the other work.
   options = exec.Start { output: :inherit, error: :inherit, group: :tree(forever) }
   stop = exec.StopOptions { grace: abort_grace }
+  FileInfo.forget_causes()
   started = exec.start(command, options)
-  can_continue = started is :started(_) | :failed(:too_large)
+  launch = launch_of(started)
+  if launch is :refused(_) { return launch }
+  if size_error is some(e) { log("warning: counting no bytes for {e}") }
   if not @processes.add(job, started, stop: stop) { panic("an item was launched twice") }
 
   if @processes.child(job) is some(child) { @pids[job] = Exec.pid(child) }
 
-  can_continue
+  launch
+}
+
+fn launch_of(started: exec.StartResult) -> Launch {
+  match started {
+    :started(_) | :failed(:too_large) => :launched
+    :not_runnable => :refused("it isn't a program")
+    :failed(cause) => if may_have_run(cause) { :uncertain } else { :refused("{cause}") }
+  }
+}
+
+// A start that timed out is :busy, and so is one that Linux refused for lack of processes. Only the
+// second has an error from the system behind it.
+fn may_have_run(cause: system.FsError) -> Bool {
+  cause is :busy | :canceled | :other and FileInfo.take_cause(cause) is none
 }
 
 // Like exec.path_argument, but that takes a Path, which would drop each /./ from the name.
@@ -92,8 +117,8 @@ fn outcome_of(status: exec.ExitStatus) -> Outcome {
     :killed(signal) => :failed("was killed by signal {signal}")
     :needs_terminal => :failed("needed the terminal")
     :failed(:too_large) => :failed("has too long a path")
-    :not_runnable => :failed("couldn't start: it isn't a program")
-    :failed(cause) => :failed("couldn't start: {cause}")
+    :failed(cause) => :failed("may not have started: {cause}")
+    :not_runnable => panic("a refused start isn't a job")
     :timed_out | :too_large | :canceled => panic("jobs have no limits, and aren't stopped singly")
   }
 }

@@ -110,5 +110,5 @@ fn main() -> u8 {
   log("done: {summary.succeeded} succeeded, {summary.failed} failed")
   if summary.resume_at is some(line) { log("not launched: line {line} of the list onward") }
   if summary.signal is some(signal) { Signals.exit_with_signal(signal) }
-  if summary.failed > 0 { 1 } else { 0 }
+  if summary.failed > 0 or summary.resume_at is not none { 1 } else { 0 }
 }

@@ -55,12 +55,17 @@ test "a job that fails is reported, and isn't tried again" {
 }
 
 test "a program that can't start doesn't use up the queue" {
-  size = each(1, 3)
+  // In the larger pool, b is first refused while a is running.
+  (size, attempts) = each((1, 1), (3, 2))
   with_tool(() => {
     Exec.register("prepare", Script { runnable: false }, ["b"])
     result = run_command("--start {size} list prepare")
-    expect result.exit_code == 1 and launches() == ["prepare a", "prepare b"]
-    expect result.stderr.ends_with("not launched: line 3 of the list onward\n")
+    expect result.exit_code == 1
+      and launches().join(", ") == "prepare a{", prepare b".repeat(attempts)}"
+    expect result.stderr.count("warning: the job for b couldn't start: it isn't a program\n")
+      == attempts
+    expect result.stderr.contains("done: 1 succeeded, 0 failed\n")
+    expect result.stderr.ends_with("not launched: line 2 of the list onward\n")
   })
 }
 
@@ -541,5 +546,57 @@ test "whatever is refused, photos before the resume line start once, and no othe
     expect Exec.calls.map(words => words[1][1..].to_int() else panic("it's p1, say")).is_sorted()
     expect process.stderr().contains("done: {done} succeeded, 0 failed\n")
     expect exit_code == if is_signaled { 143 } else if done < count { 1 } else { 0 }
+  })
+}
+
+test "a refused start is tried again each time that a job ends, and not before" {
+  with_tool(() => {
+    Exec.register("prepare", Script { steps: [:sleep(2s)] }, ["b"])
+    for _ in 0..2 { refuse_once("c") }
+    process = start_command("--min 3 list prepare")
+    wait(500ms)
+    for attempts in 3..=5 {
+      expect launches().size == attempts
+      wait(1s)
+    }
+
+    expect process.wait_for_exit(1m) == 0
+    expect process.stderr().count("counting no bytes for \"c\"") == 1
+  })
+}
+
+test "refusals are logged once between measurements, and don't end a smaller pool's trial" {
+  with_tool(() => {
+    write_photos(48)
+    for name in ["p3", "p6", "p27", "p31"] { refuse_once(name) }
+    expect log_of("--start 4 --max 4 --window 4s").map(line => copy line.cut(':').0)
+      == ["baseline", "warning", "measured", "try", "warning", "measured", "return", "done"]
+  })
+}
+
+test "a start that the system refused is tried again, whatever the reason" {
+  (cause, number) =
+    each((system.FsError.busy, 11), (system.FsError.other, 12), (system.FsError.too_many, 24))
+  with_tool(() => {
+    Exec.register("prepare", Script { steps: [:sleep(2s)] }, ["b"])
+    process = start_command("--start 2 list prepare")
+    wait(500ms)
+    Exec.spawn.answer_next(:failed(cause))
+    FileInfo.take_cause.answer_next(unix.SystemError { number })
+    expect process.wait_for_exit(1m) == 0
+    expect process.stderr().contains("warning: the job for c couldn't start: {cause}\n")
+  })
+}
+
+test "a start that broke off may have run, so it's neither tried again nor left to resume" {
+  with_tool(() => {
+    Exec.spawn.answer_next(:timed_out)
+    result = run_command("list prepare")
+    expect result.exit_code == 1 and launches().is_empty()
+    expect without_times(result.stderr).last_items(3) == [
+      "failed: the job for a may not have started: it's busy",
+      "done: 0 succeeded, 1 failed",
+      "not launched: line 2 of the list onward",
+    ]
   })
 }

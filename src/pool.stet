@@ -34,6 +34,14 @@ pub fn Pool.admit(edit self, size: Workers) -> Size? {
   @launched - 1
 }
 
+// Takes back the item that was just admitted, which is then first in the queue again.
+pub fn Pool.put_back(edit self) {
+  require @running > 0 and @launched > 0
+
+  @running -= 1
+  @launched -= 1
+}
+
 pub fn Pool.finish(edit self) {
   require @running > 0
 

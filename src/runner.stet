@@ -42,6 +42,10 @@ type Runner {
   sample_pause_ends: MonotonicTime = MonotonicTime.distant_past(),
   has_sampling_failed: Bool = false,
   summary: Summary = Summary {},
+  // Whether a start has been refused since a job last ended.
+  is_refused: Bool = false,
+  // Whether a refusal has been logged since the last measurement.
+  has_logged_refusal: Bool = false,
   // Whether it has stopped launching, and only waits for the jobs that are running.
   is_draining: Bool = false,
   interrupted_at: MonotonicTime? = none,
@@ -49,19 +53,29 @@ type Runner {
 }
   claim @pool.running <= @pool.capacity == @tuner.policy.max
   claim @pool.total == @items.size
+  // A refused item only waits while there's a job to wait for.
+  claim if @is_refused { @pool.running > 0 }
+
+// A refused start isn't a launch.
+spec fn launches() -> Int {
+  Jobs.launch.calls.count(call => call.result is not some(:refused(_)))
+}
 
 pub fn run(take items: List<Item>, recipe: Recipe, tuning: Tuning) -> Summary {
   // The whole run launches each item in its turn, and says where it left off.
-  claim before Jobs.launch(_, item, _) { items.get(Jobs.launch.calls.size) == item }
-  claim result.resume_at == items.get(Jobs.launch.calls.size)?.line
+  claim before Jobs.launch(_, item, _) { items.get(launches()) == item }
+  claim result.resume_at == items.get(launches())?.line
 
   // Only a signal or a job that can't start leaves any out, and only a second signal ends any.
-  claim result.resume_at is none or Runner.interrupt called or Jobs.launch returned false
+  claim result.resume_at is none
+    or Runner.interrupt called
+    or Jobs.launch returned :refused(_) | :uncertain
   claim before Jobs.abort(_) { Runner.interrupt.calls.size >= 2 }
 
-  // Only `tune` decides anything.
+  // Only `tune` and `note_refusal` decide anything.
   claim never uses Tuner.observe except [Runner.tune]
   claim never uses Tuner.abandon_if_overdue except [Runner.tune]
+  claim never uses Tuner.abandon_if_larger except [Runner.note_refusal]
 
   var runner = Runner {
     pool: Pool(tuning.policy.max, items.size),
@@ -86,16 +100,14 @@ pub fn run(take items: List<Item>, recipe: Recipe, tuning: Tuning) -> Summary {
 fn Runner.work(edit self, signals: sockets.SignalQueue) {
   // The items are launched in order, each once, and all of them unless the run is stopped.
   claim @items == old @items and @pool.launched >= old @pool.launched
-  claim Jobs.launch.calls.size == @pool.launched - old @pool.launched
-  claim before Jobs.launch(_, item, _) {
-    (old @items).get(old @pool.launched + Jobs.launch.calls.size) == item
-  }
+  claim launches() == @pool.launched - old @pool.launched
+  claim before Jobs.launch(_, item, _) { (old @items).get(old @pool.launched + launches()) == item }
 
   claim @is_draining or @must_abort or @pool.launched == @items.size
   claim not @is_draining
     or old @is_draining
     or Runner.interrupt called
-    or Jobs.launch returned false
+    or Jobs.launch returned :refused(_) | :uncertain
 
   // It waits for every job, unless the user has insisted.
   claim Jobs.abort never called
@@ -103,7 +115,7 @@ fn Runner.work(edit self, signals: sockets.SignalQueue) {
   claim @stop_requests() <= (old self).stop_requests() + Runner.interrupt.calls.size
 
   // The count of running jobs goes down only for a job that was reported to have ended.
-  claim @pool.running == old @pool.running + Jobs.launch.calls.size - Runner.finish.calls.size
+  claim @pool.running == old @pool.running + launches() - Runner.finish.calls.size
   claim before Runner.finish(_, job, _, _) {
     last Jobs.next_ended returned some((ended, _)) and ended == job
   }
@@ -116,7 +128,7 @@ fn Runner.work(edit self, signals: sockets.SignalQueue) {
   // One reading of the clock ends a job and starts the next, so that launching counts as work.
   var now = Clock.monotonic()
   while not @must_abort {
-    invariant @pool.launched == old @pool.launched + Jobs.launch.calls.size
+    invariant @pool.launched == old @pool.launched + launches()
 
     @refill(signals, now)
     if @pool.running == 0 { return }
@@ -131,8 +143,11 @@ fn Runner.work(edit self, signals: sockets.SignalQueue) {
 
 // Waits until a job has ended, a sample is due or there's a signal, which it returns.
 fn Runner.wait(edit self, signals: sockets.SignalQueue) -> unix.SignalKind? {
-  // No item is left waiting while there's room for it.
-  proved require @is_draining or @pool.launched == @pool.total or @pool.running >= @tuner.size()
+  // No item is left waiting while there's room for it, unless its start was refused.
+  proved require @is_draining
+    or @is_refused
+    or @pool.launched == @pool.total
+    or @pool.running >= @tuner.size()
 
   pause = max(@next_sample() - Clock.monotonic(), 0s)
   (_, received) = tasks.race(() => @jobs.wait(), () => signals.next(wait: pause))
@@ -141,8 +156,15 @@ fn Runner.wait(edit self, signals: sockets.SignalQueue) -> unix.SignalKind? {
 
 fn Runner.refill(edit self, signals: sockets.SignalQueue, now: MonotonicTime) {
   // A pool that's too large isn't added to, and nor is one that's stopping.
-  claim @pool.running <= max(old @pool.running, @tuner.size())
+  claim @pool.running <= max(old @pool.running, (old @tuner).size())
   claim if old @is_draining { Jobs.launch never called }
+
+  // A refused start isn't tried again until a job has ended, and only stops the run if none can.
+  claim before Jobs.launch(_, _, _) {
+    not old @is_refused and Jobs.launch never returned :refused(_)
+  }
+
+  claim if Jobs.launch returned :refused(_) { @is_draining == (@pool.running == 0) }
 
   // It checks for a signal before each launch, and only launches if there was none.
   claim before Jobs.launch(_, _, _) {
@@ -150,14 +172,19 @@ fn Runner.refill(edit self, signals: sockets.SignalQueue, now: MonotonicTime) {
       and last sockets.SignalQueue.next returned none
   }
 
-  claim @is_draining or not @pool.has_waiting() or @pool.running >= @tuner.policy.min
+  claim @is_draining or @is_refused or not @pool.has_waiting() or @pool.running >= @tuner.policy.min
   claim @items == old @items and @pool.launched >= old @pool.launched
-  claim Jobs.launch.calls.size == @pool.launched - old @pool.launched
-  claim before Jobs.launch(_, item, _) {
-    (old @items).get(old @pool.launched + Jobs.launch.calls.size) == item
-  }
+  claim launches() == @pool.launched - old @pool.launched
+  claim before Jobs.launch(_, item, _) { (old @items).get(old @pool.launched + launches()) == item }
 
-  while not @is_draining {
+  while not @is_draining and not @is_refused {
+    invariant @pool.running <= max(old @pool.running, (old @tuner).size())
+    invariant if Jobs.launch returned :refused(_) {
+      @is_draining == (@pool.running == 0) and @is_refused != @is_draining
+    } else {
+      @is_refused == old @is_refused and @tuner == old @tuner
+    }
+
     // Filling a wide pool can take seconds.
     if signals.next(wait: 0s) is some(signal) {
       @interrupt(signal, Clock.monotonic())
@@ -165,9 +192,40 @@ fn Runner.refill(edit self, signals: sockets.SignalQueue, now: MonotonicTime) {
     }
 
     position = @pool.admit(@tuner.size()) else return
+    match @jobs.launch(@items[position], now) {
+      :launched => {}
+      // Trying again might run it twice, and carrying on might use up the queue with nothing done.
+      :uncertain => @is_draining = true
+      :refused(reason) => {
+        @pool.put_back()
+        @note_refusal(@items[position], reason, now)
+      }
+    }
+  }
+}
 
-    // Carrying on would use up the whole queue in seconds, with nothing done.
-    if not @jobs.launch(@items[position], now) { @is_draining = true }
+fn Runner.note_refusal(edit self, item: Item, reason: LogLine, now: MonotonicTime) {
+  proved require @pool.launched < @pool.total and not @is_draining
+
+  // No trial of a larger pool goes on, and a change of plan is logged and measured afresh.
+  claim @tuner.size() <= @tuner.kept == old @tuner.kept
+  claim @tuner == old @tuner
+    or any report.plan(worded) returned line { worded == @tuner and log(line) called }
+  claim if @tuner != old @tuner {
+    @phase_began == now and @meter == Meter(@tuner.size(), @pool.running, @window)
+  } else {
+    @phase_began == old @phase_began and @meter == old @meter
+  }
+
+  if @pool.running == 0 { @is_draining = true } else { @is_refused = true }
+  if @is_draining or not @has_logged_refusal {
+    log("warning: the job for {item.name} couldn't start: {reason}")
+    @has_logged_refusal = true
+  }
+
+  if @tuner.abandon_if_larger() is some(size) {
+    log("abandon: the trial of {size} had a start refused")
+    @begin_phase(now)
   }
 }
 
@@ -181,6 +239,7 @@ fn Runner.finish(edit self, job: Job, outcome: Outcome, now: MonotonicTime) {
   }
 
   @pool.finish()
+  @is_refused = false
 
   // This job may open the window, and the waits have to be from the same time as the throughput.
   if @meter.is_settling() { @sampler.reset() }
@@ -217,6 +276,7 @@ fn Runner.tune(edit self, now: MonotonicTime) {
 
   if @meter.read(now, @jobs.unfinished(), @sampler.waits()) is some(measured) {
     log(report.measurement(@tuner.size(), measured))
+    @has_logged_refusal = false
     if @tuner.observe(measured) is some(verdict) { log(report.verdict(verdict)) }
   } else if @tuner.abandon_if_overdue(now - @phase_began) is some(size) {
     log("abandon: the trial of {size} is taking too long to finish its jobs")
@@ -224,6 +284,10 @@ fn Runner.tune(edit self, now: MonotonicTime) {
     return
   }
 
+  @begin_phase(now)
+}
+
+fn Runner.begin_phase(edit self, now: MonotonicTime) {
   log(report.plan(@tuner))
   @meter = Meter(@tuner.size(), @pool.running, @window)
   @phase_began = now

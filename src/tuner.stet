@@ -161,9 +161,28 @@ pub fn Tuner.abandon_if_overdue(edit self, elapsed: Duration) -> Workers? {
 
   :trying(size, opening) = @phase else return none
   if elapsed <= opening.length * patience { return none }
-  @note_miss(size)
-  @phase = :baseline
+  @abandon(size)
   size
+}
+
+// Gives up a trial of a larger pool, and returns its size. It's for when a start has been refused.
+pub fn Tuner.abandon_if_larger(edit self) -> Workers? {
+  claim @policy == old @policy and @kept == old @kept and @curve == old @curve
+  claim if (old self).size() > old @kept {
+    result == (old self).size() and @size() == @kept
+  } else {
+    result is none and self == old self
+  }
+
+  size = @size()
+  if size <= @kept { return none }
+  @abandon(size)
+  size
+}
+
+fn Tuner.abandon(edit self, tried: Workers) {
+  @note_miss(tried)
+  @phase = :baseline
 }
 
 fn Tuner.conclude(edit self, finished: Trial) -> Verdict {
