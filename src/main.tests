@@ -600,3 +600,16 @@ test "a start that broke off may have run, so it's neither tried again nor left 
     ]
   })
 }
+
+test "a hung job that holds up the queue is named, and left alone" {
+  with_tool(() => {
+    write_photos(6)
+    Exec.register("prepare", Script { steps: [:sleep(20s)] }, ["p4"])
+    expect log_of("--start 1 --window 200ms") == [
+      "baseline: 1 worker",
+      "slow: the job for p4 (pid {first_pid + 4}) is still running",
+      "done: 6 succeeded, 0 failed",
+    ]
+    expect Exec.signals.is_empty()
+  })
+}

@@ -1,0 +1,20 @@
+#!/bin/sh
+# Runs the built program, $PROGRAM, with jobs that take far longer than the others. It runs in an
+# empty folder.
+set -eu
+trap '[ $? = 0 ] || tail log' EXIT
+
+seq 2 > list
+xargs truncate -s 1000 < list
+
+# The last job is named once, with its own pid, while it's still running.
+"$PROGRAM" --max 1 --window 100ms list \
+  sh -c '[ $1 = 1 ] || { echo $$ > pid; sleep 3; grep -c slow: log; }' job > out 2> log
+[ "$(cat out)" = 1 ]
+[ "$(grep -o 'slow: .*' log)" = "slow: the job for 2 (pid $(cat pid)) is still running" ]
+
+# A slow job keeps its worker, and isn't ended.
+seq 3 > list
+"$PROGRAM" --max 1 --window 100ms list sh -c '[ $1 != 2 ] || sleep 2; echo $1' job > out 2> log
+cmp out list
+grep -q 'slow: the job for 2 ' log
