@@ -613,3 +613,38 @@ test "a hung job that holds up the queue is named, and left alone" {
     expect Exec.signals.is_empty()
   })
 }
+
+test "just the jobs that last ten windows are logged as slow, once and on time" (seed: u64) {
+  sim.set_max_delay(0ms)
+  var rng = random.new(seed)
+  (count, tick) = (8, 30ms)
+  lengths = List.filled_by(count, _ => 1 + rng.below(20))
+  (start, signal_tick) = (1 + rng.below(4), rng.below(60))
+  with_tool(() => {
+    write_photos(count)
+    for number, length in lengths {
+      Exec.register("prepare", Script { steps: [:sleep(tick * length)] }, ["p{number}"])
+    }
+
+    // Ten windows are ten and a quarter ticks. Jobs start and end on the ticks, so this looks
+    // between them.
+    process = start_command("--start {start} --window 30750us list prepare")
+    wait(tick / 2)
+    var starts = List<Int>(), now = 0
+    while process.exit_code() is none {
+      starts.grow_to(Exec.calls.size, now)
+      for number, began in starts {
+        line = "slow: the job for p{number} (pid {first_pid + number}) is still running\n"
+        is_slow = lengths[number] > 10 and now - began >= 10
+        expect process.stderr().count(line) == if is_slow { 1 } else { 0 }
+      }
+
+      if now == signal_tick { process.signal(:term) }
+      wait(tick)
+      now += 1
+    }
+
+    expect Exec.signals.is_empty()
+    expect process.stderr().contains("done: {starts.size} succeeded, 0 failed\n")
+  })
+}
