@@ -6,14 +6,13 @@
 - **May the pool gain throughput at the other work's expense?** Only up to a point. No larger pool is tried while jobs queue for processors more than half the time, unless the user raises `--max-queueing`. That limits trials and not verdicts. The spec says to keep the smallest pool near the best observed throughput, so a verdict may move to a larger size that has been measured, however crowded the processors are. Should the limit overrule that?
 - **What about a job that leaves a process in the background?** It's taken to be still working, so it keeps its worker and nothing is killed. A job that starts a daemon therefore never ends, and the daemon has to be started before the run.
 - **What about a start that breaks off, and isn't refused?** If a start takes over 30 seconds, or fails with no error from the system, Stet can't tell whether the program ran. Trying again could run it twice, so it's logged as `failed: the job for PATH may not have started`, the run stops, and the line to resume from comes after it. That's the one exception to rule 3. Should it be tried again instead?
-- **Should the pool grow when all its jobs are stuck?** It doesn't, since nothing is measured until jobs end. So if one worker is kept, one hung job holds up the queue, with nothing in the log.
 - **Should old results expire?** They're only dropped after a sudden change in load. If the machine slows gradually, they look better than new ones, and the size wanders: on a model, between 15 and 22 workers where 16 were right.
 - **Should a trial look further than one step?** It doesn't, so with a `--tolerance` of 20 or more, a pool of 4 stays at 4, even if 16 would be four times as fast.
 - **Should the second baseline wait for all of the trial's jobs?** It doesn't, since one may be stuck. So a very slow job from a larger pool can lower that baseline, and the larger pool may be kept for no gain.
 
 ## Rules that must always hold
 1. I never have more jobs running than my maximum, and while photos are waiting the pool is refilled to at least my minimum, unless a start has been refused.
-2. No job is killed to make the pool smaller.
+2. No job is ended to make the pool smaller, or for being slow.
 3. Each photo is launched once: none twice, and none left out. Every photo before the line to resume from was started exactly once, unless its path is too long, and none from that line on was started.
 4. A trial changes nothing if the baselines on either side of it disagree too much.
 5. The pool that's kept is the smallest one near the best throughput that was observed.
@@ -25,6 +24,7 @@
 - A job gets its path as it's spelled in the list, with `./` in front if it begins with `-`, `+` or `@`.
 - Jobs share the runner's output and error, and get no input. They have no time limit, and one that fails isn't tried again. One that needs the terminal, as to ask for a password, is ended and counts as failed. If the runner is killed, so are they and all the processes that they started, unless their helpers are killed with it.
 - A job lasts until every process that it started has ended.
+- A job that has run for ten times `--window` is logged as slow at that time, once, even if the queue is empty or the run is stopping. It keeps its worker, and no worker is added for it. The pid is that of the user's program, even if only a background process of the job is left.
 - A file whose size can't be read is still launched, with a warning, and counts as no bytes.
 - A refused start, as when the system is out of processes or descriptors, is neither a launch nor a failed job. Its photo stays first in the queue, and is tried again when a running job ends. It's logged as a warning, at most once between two measurements.
 - If a start is refused with no job running, that's always logged, and the run stops with that photo's line to resume from. A path that's too long fails alone.

@@ -24,12 +24,20 @@ pub type Launch =
 
 pub type Outcome = succeeded | failed(LogLine)
 
-pub type Jobs { recipe: Recipe, processes: children.Children<Job>, pids: Map<Job, Int> = Map() }
+// `pid` is the user's program, and not its helper. `slow_at` is none once that time has been noted.
+data Running { pid: Int, slow_at: MonotonicTime? }
+
+pub type Jobs {
+  recipe: Recipe,
+  slow_after: Duration,
+  processes: children.Children<Job>,
+  running: Map<Job, Running> = Map(),
+}
 
 pub fn Recipe.check_exists(self) { exec.check_exists(exec.any_program(@program, @arguments)) }
 
-pub fn Jobs.new(recipe: Recipe) -> Jobs {
-  Jobs { recipe, processes: children.Children<Job>.new(max_queued_bytes: 0) }
+pub fn Jobs.new(recipe: Recipe, slow_after: Duration) -> Jobs {
+  Jobs { recipe, slow_after, processes: children.Children<Job>.new(max_queued_bytes: 0) }
 }
 
 // Unless it's refused, the job counts as running until `next_ended` reports it.
@@ -62,7 +70,10 @@ pub fn Jobs.launch(edit self, item: Item, now: MonotonicTime) -> Launch {
   if size_error is some(e) { log("warning: counting no bytes for {e}") }
   if not @processes.add(job, started, stop: stop) { panic("an item was launched twice") }
 
-  if @processes.child(job) is some(child) { @pids[job] = Exec.pid(child) }
+  // `now` won't do here, since it's from before the pool was filled, which can take seconds.
+  if @processes.child(job) is some(child) {
+    @running[job] = Running { pid: Exec.pid(child), slow_at: Clock.monotonic() + @slow_after }
+  }
 
   launch
 }
@@ -89,13 +100,13 @@ fn argument_for(name: Str) -> Text {
 fn size_of(path: Path) -> Int { io.stat(path)?.size else fail io.error(path, :missing) }
 
 pub fn Jobs.roots(self) -> List<Root> {
-  @pids.map((job, pid) => Root { pid, started: job.started })
+  @running.map((job, process) => Root { pid: process.pid, started: job.started })
 }
 
-pub fn Jobs.running_items(self) -> List<Item> { @pids.map((job, _) => copy job.item) }
+pub fn Jobs.running_items(self) -> List<Item> { @running.map((job, _) => copy job.item) }
 
 pub fn Jobs.unfinished(self) -> List<Unfinished> {
-  @pids.map((job, _) => Unfinished { started: job.started, bytes: job.bytes })
+  @running.map((job, _) => Unfinished { started: job.started, bytes: job.bytes })
 }
 
 // Waits until a job has ended. It's safe to cancel.
@@ -103,8 +114,29 @@ pub fn Jobs.wait(edit self) { @processes.wait() }
 
 pub fn Jobs.next_ended(edit self) -> (Job, Outcome)? {
   :exited(job, result) = try @processes.next() else panic("jobs have no pipes")
-  @pids.swap_remove(job)
+  @running.swap_remove(job)
   (job, outcome_of(result.status))
+}
+
+pub fn Jobs.next_slow_time(self) -> MonotonicTime {
+  @running.filter_map((_, process) => process.slow_at).min() else MonotonicTime.distant_future()
+}
+
+// Returns the jobs that have become slow since the last call, with their pids.
+pub fn Jobs.newly_slow(edit self, now: MonotonicTime) -> List<(Job, Int)> {
+  var slow = List<(Job, Int)>()
+  for job, edit process in @running {
+    if process.slow_at is some(time) and time <= now {
+      process.slow_at = none
+
+      // While the pool is being filled, jobs end without being reported.
+      if @processes.child(job) is some(child) and not Exec.has_ended(child) {
+        slow.push((job, process.pid))
+      }
+    }
+  }
+
+  slow
 }
 
 // Ends every job, finished or not.

@@ -25,6 +25,9 @@ pub data Summary {
 const sample_pause_factor = 50
 const min_sample_pause = 20ms
 
+// A job is logged as slow once it has run for this many times --window.
+const slow_job_windows = 10
+
 // timeout(1) sends its signal twice at once, and a terminal that closes may repeat SIGHUP. Neither
 // is the user insisting.
 const min_signal_gap = 500ms
@@ -81,7 +84,7 @@ pub fn run(take items: List<Item>, recipe: Recipe, tuning: Tuning) -> Summary {
     pool: Pool(tuning.policy.max, items.size),
     items,
     window: tuning.window,
-    jobs: Jobs(recipe),
+    jobs: Jobs(recipe, tuning.window * slow_job_windows),
     tuner: Tuner(tuning.policy, tuning.start),
     phase_began: Clock.monotonic(),
     meter: Meter(tuning.start, 0, tuning.window),
@@ -136,12 +139,14 @@ fn Runner.work(edit self, signals: sockets.SignalQueue) {
     received = @wait(signals)
     now = Clock.monotonic()
     while @jobs.next_ended() is some((job, outcome)) { @finish(job, outcome, now) }
+    @note_slow_jobs(now)
     if received is some(signal) { @interrupt(signal, now) }
     if @pool.has_waiting() and not @is_draining { @tune(now) }
   }
 }
 
-// Waits until a job has ended, a sample is due or there's a signal, which it returns.
+// Waits until a job has ended or become slow, a sample is due or there's a signal, which it
+// returns.
 fn Runner.wait(edit self, signals: sockets.SignalQueue) -> unix.SignalKind? {
   // No item is left waiting while there's room for it, unless its start was refused.
   proved require @is_draining
@@ -149,7 +154,7 @@ fn Runner.wait(edit self, signals: sockets.SignalQueue) -> unix.SignalKind? {
     or @pool.launched == @pool.total
     or @pool.running >= @tuner.size()
 
-  pause = max(@next_sample() - Clock.monotonic(), 0s)
+  pause = max(min(@next_sample(), @jobs.next_slow_time()) - Clock.monotonic(), 0s)
   (_, received) = tasks.race(() => @jobs.wait(), () => signals.next(wait: pause))
   received
 }
@@ -193,7 +198,7 @@ fn Runner.refill(edit self, signals: sockets.SignalQueue, now: MonotonicTime) {
 
     position = @pool.admit(@tuner.size()) else return
     match @jobs.launch(@items[position], now) {
-      :launched => {}
+      :launched => @note_slow_jobs(Clock.monotonic())
       // Trying again might run it twice, and carrying on might use up the queue with nothing done.
       :uncertain => @is_draining = true
       :refused(reason) => {
@@ -250,6 +255,12 @@ fn Runner.finish(edit self, job: Job, outcome: Outcome, now: MonotonicTime) {
       @summary.failed += 1
       log("failed: the job for {job.item.name} {how}")
     }
+  }
+}
+
+fn Runner.note_slow_jobs(edit self, now: MonotonicTime) {
+  for (job, pid) in @jobs.newly_slow(now) {
+    log("slow: the job for {job.item.name} (pid {pid}) is still running")
   }
 }
 

@@ -18,3 +18,10 @@ seq 3 > list
 "$PROGRAM" --max 1 --window 100ms list sh -c '[ $1 != 2 ] || sleep 2; echo $1' job > out 2> log
 cmp out list
 grep -q 'slow: the job for 2 ' log
+
+# Filling this pool takes far longer than ten windows, and the first job is named meanwhile.
+seq 1000 > list
+xargs truncate -s 1000 < list
+"$PROGRAM" --start 1000 --window 1ms list \
+  sh -c 'case $1 in 1) sleep 2;; 999) grep -c "slow: the job for 1 " log;; esac' job > out 2> log
+[ "$(cat out)" = 1 ]
