@@ -648,3 +648,14 @@ test "just the jobs that last ten windows are logged as slow, once and on time" 
     expect process.stderr().contains("done: {starts.size} succeeded, 0 failed\n")
   })
 }
+
+test "a slow job that's left from a trial doesn't lower the baseline after it" {
+  with_tool(() => {
+    // p48 starts a second into the trial's window, and outlasts it by five seconds.
+    write_photos(150)
+    Exec.register("prepare", Script { steps: [:sleep(24s)] }, ["p48"])
+    log = log_of("--start 2 --window 20s")
+    expect log[6].starts_with("keep: 2 workers")
+    expect log[5] == log[1]
+  })
+}

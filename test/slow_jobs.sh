@@ -25,3 +25,19 @@ xargs truncate -s 1000 < list
 "$PROGRAM" --start 1000 --window 1ms list \
   sh -c 'case $1 in 1) sleep 2;; 999) grep -c "slow: the job for 1 " log;; esac' job > out 2> log
 [ "$(cat out)" = 1 ]
+
+# The trial's first job is a long one, and the second baseline waits for it.
+seq 220 > list
+cat > job <<'END'
+if grep -q try: log && mkdir once 2> /dev/null; then
+  sleep 2.5
+  echo 'long job ended' >> log
+else
+  sleep .03
+fi
+END
+rm log
+"$PROGRAM" --min 2 --start 2 --max 3 --max-queueing 1000 --window 400ms list sh job 2>> log
+grep -q 'long job ended' log
+[ "$(sed '/long job ended/q' log | grep -c measured:)" -le 2 ]
+tail -n 1 log | grep -q 'done: 220 succeeded, 0 failed'
