@@ -420,9 +420,11 @@ test "--max-queueing decides whether a larger pool is tried" {
   })
 }
 
+fn is_plan(line: Str) -> Bool { line.cut(':').0 is "baseline" | "try" | "return" | "hold" }
+
 // The size in the log's latest plan.
 fn planned_size(log: [Text]) -> Int {
-  plan = log.last_where(line => line.cut(':').0 is "baseline" | "try" | "return" | "hold")
+  plan = log.last_where(line => is_plan(line))
   size = plan?.words().get(1)?.to_int()
   size else panic("the log begins with a plan")
 }
@@ -657,5 +659,61 @@ test "a slow job that's left from a trial doesn't lower the baseline after it" {
     log = log_of("--start 2 --window 20s")
     expect log[6].starts_with("keep: 2 workers")
     expect log[5] == log[1]
+  })
+}
+
+// The ticks at which a job starts and ends.
+data Span { start: Int, end: Int }
+
+// The tick at which a measurement of this size should begin, given the jobs so far and those that
+// were running when it was planned. A job is slow after 40 ticks.
+fn opening_tick(spans: [Span], planned_at: Int, size: Int, has_size_changed: Bool) -> Int {
+  running = spans.filter(span => span.start < planned_at < span.end)
+  ends = spans.map(span => span.end).filter(end => end > planned_at).sorted()
+  var opening = ends[max(running.size, size) - 1]
+  if has_size_changed {
+    for span in running { opening = max(opening, min(span.end, span.start + 40)) }
+  }
+
+  opening
+}
+
+test "a measurement begins just when the earlier size's jobs have ended or are slow" (seed: u64) {
+  sim.set_max_delay(0ms)
+  var rng = random.new(seed)
+  (count, tick, least) = (90, 10ms, 2 + rng.below(3))
+  lengths = List.filled_by(count, _ => 1 + rng.below(if rng.below(15) == 0 { 70 } else { 3 }))
+  with_tool(() => {
+    write_photos(count)
+    for number, length in lengths {
+      Exec.register("prepare", Script { steps: [:sleep(tick * length)] }, ["p{number}"])
+    }
+
+    process = start_command("--min {least} --max 4 --window {tick * 4} list prepare")
+    wait(tick / 2)
+    var spans = List<Span>(), now = 0, lines_read = 0
+    var size = 4, planned_at = 0, has_size_changed = false
+    while process.exit_code() is none {
+      log = without_times(process.stderr())
+      for line in log[lines_read..] {
+        if line.starts_with("measured") {
+          opening = opening_tick(spans, planned_at, size, has_size_changed)
+          expect now >= opening + 4
+          expect line.contains(" over {spans.count(span => opening < span.end <= now)} jobs")
+        } else if is_plan(line) {
+          has_size_changed = planned_size([line]) != size
+          size = planned_size([line])
+          planned_at = now
+        }
+      }
+
+      lines_read = log.size
+      for number in spans.size..Exec.calls.size {
+        spans.push(Span { start: now, end: now + lengths[number] })
+      }
+
+      wait(tick)
+      now += 1
+    }
   })
 }
