@@ -8,7 +8,6 @@
 - **What about a start that breaks off, and isn't refused?** If a start takes over 30 seconds, or fails with no error from the system, Stet can't tell whether the program ran. Trying again could run it twice, so it's logged as `failed: the job for PATH may not have started`, the run stops, and the line to resume from comes after it. That's the one exception to rule 3. Should it be tried again instead?
 - **Should old results expire?** They're only dropped after a sudden change in load. If the machine slows gradually, they look better than new ones, and the size wanders: on a model, between 15 and 22 workers where 16 were right.
 - **Should a trial look further than one step?** It doesn't, so with a `--tolerance` of 20 or more, a pool of 4 stays at 4, even if 16 would be four times as fast.
-- **Should the second baseline wait for all of the trial's jobs?** It doesn't, since one may be stuck. So a very slow job from a larger pool can lower that baseline, and the larger pool may be kept for no gain.
 
 ## Rules that must always hold
 1. I never have more jobs running than my maximum, and while photos are waiting the pool is refilled to at least my minimum, unless a start has been refused.
@@ -29,11 +28,11 @@
 - A refused start, as when the system is out of processes or descriptors, is neither a launch nor a failed job. Its photo stays first in the queue, and is tried again when a running job ends. It's logged as a warning, at most once between two measurements.
 - If a start is refused with no job running, that's always logged, and the run stops with that photo's line to resume from. A path that's too long fails alone.
 - A trial of a larger pool that meets a refusal is abandoned. Any other measurement goes on, and is logged under the size that was asked for.
-- A measurement begins once any surplus jobs, and one more for each worker, have ended. It lasts until at least eight jobs, and two for each worker, have ended.
+- A measurement begins once any surplus jobs, and one more for each worker, have ended, and every job that was running when the size last changed has ended or been logged as slow. It lasts until at least eight jobs, and two for each worker, have ended.
 - A job that began before a measurement counts for its part inside, or for nothing if it outlasts it. One that began inside and is still running is taken to keep the others' pace, up to the size of its file.
 - /proc is sampled at most every 20 ms, and less often when that's slow, but always once half of a measurement's `--window` has passed.
 - A trial's step is a quarter, an eighth or a sixteenth of the pool, and at least one worker.
 - Baselines also disagree if their queueing or their storage waits differ by more than 20 percentage points, and by more than a fifth of the larger. Without scheduler readings, throughput alone decides.
-- A trial that takes ten times as long as its baseline is abandoned, so that stuck jobs can't keep the pool at a trial's smaller size.
+- A trial that takes ten times as long as its baseline is abandoned, so that stuck jobs can't keep the pool at a trial's smaller size. That includes its wait to begin.
 - Each new throughput at a size is averaged with the one on record. The record is dropped when an accepted trial's baseline differs from it by more than `--drift`.
 - A second signal is ignored if it's SIGHUP, or comes within half a second of the first. Aborted jobs get SIGTERM, and SIGKILL three seconds later.

@@ -118,6 +118,16 @@ pub fn Jobs.next_ended(edit self) -> (Job, Outcome)? {
   (job, outcome_of(result.status))
 }
 
+// The lines in the list of the running jobs that aren't slow yet.
+pub fn Jobs.lines_not_slow(self) -> Set<Int> {
+  var lines = Set<Int>()
+  for job, process in @running {
+    if process.slow_at is not none { lines.add(job.item.line) }
+  }
+
+  lines
+}
+
 pub fn Jobs.next_slow_time(self) -> MonotonicTime {
   @running.filter_map((_, process) => process.slow_at).min() else MonotonicTime.distant_future()
 }

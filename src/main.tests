@@ -717,3 +717,20 @@ test "a measurement begins just when the earlier size's jobs have ended or are s
     }
   })
 }
+
+test "a measurement that waited for a slow job has no readings from that wait" {
+  with_tool(() => {
+    // The trial is planned at 1s, and p0 is slow at 5.25s. By then the jobs up to p94 have ended.
+    write_photos(130)
+    write_readings(11, 94, "D", 0s)
+    write_readings(95, 129, "S", 0s)
+    Exec.register("prepare", Script { steps: [:sleep(100ms)] })
+    Exec.register("prepare", Script { steps: [:sleep(6s)] }, ["p0"])
+    log = log_of("--start 2 --window 525ms")
+    expect log[2..5] == [
+      "try: 3 workers in place of 2",
+      "slow: the job for p0 (pid {first_pid}) is still running",
+      "measured: 3 workers, 20.00 kB/s over 10 jobs, queueing 0%, storage 0%",
+    ]
+  })
+}

@@ -27,22 +27,43 @@ type Window {
 // Bytes times microseconds in an hour, so that a part of a small file isn't rounded away.
 fn scaled(bytes: Int) -> i128 { i128(bytes) * 1h.micros() }
 
-type Stage = settling(jobs_left: Int) | open(Window)
+// Holdovers are the jobs that were running when the pool's size changed, by their lines in the
+// list.
+type Stage = settling(jobs_left: Size, holdovers: Set<Int>) | open(Window)
 
-pub type Meter { size: Workers, min_length: Duration, stage: Stage }
+pub type Meter { pub readonly size: Workers, min_length: Duration, stage: Stage }
 
 // The window opens once any surplus among the `running` jobs has ended, and then one more job for
-// each worker, since those ran partly in the earlier pool.
-pub fn Meter.new(size: Workers, running: Size, min_length: Duration) -> Meter {
-  Meter { size, min_length, stage: :settling(max(running, size)) }
+// each worker, since those ran partly in the earlier pool. Quick new jobs can make up that count,
+// so it also waits until each holdover has been released.
+pub fn Meter.new(
+  size: Workers,
+  running: Size,
+  min_length: Duration,
+  take holdovers: Set<Int> = Set(),
+) -> Meter {
+  Meter { size, min_length, stage: :settling(max(running, size), holdovers) }
 }
 
 // Notes that a job has ended, having completed `bytes`.
 pub fn Meter.record(edit self, started: MonotonicTime, ended: MonotonicTime, bytes: Int) {
   match edit @stage {
-    :settling(jobs_left) if jobs_left > 1 => jobs_left -= 1
-    :settling(_) => @stage = :open(Window { opened: ended })
+    :settling(jobs_left, _) => if jobs_left > 0 { jobs_left -= 1 }
     :open(window) => window.record(started, ended, bytes)
+  }
+
+  @open_if_settled(ended)
+}
+
+// Stops waiting for the job on this line, which has ended or is slow.
+pub fn Meter.release(edit self, line: Int, now: MonotonicTime) {
+  if edit @stage is :settling(_, holdovers) { holdovers.swap_remove(line) }
+  @open_if_settled(now)
+}
+
+fn Meter.open_if_settled(edit self, now: MonotonicTime) {
+  if @stage is :settling(0, holdovers) and holdovers.is_empty() {
+    @stage = :open(Window { opened: now })
   }
 }
 
@@ -69,7 +90,7 @@ fn Window.progress_of(self, job: Unfinished, now: MonotonicTime) -> i128 {
   if at_pace is some(done) and done < scaled(job.bytes) { done } else { scaled(job.bytes) }
 }
 
-pub fn Meter.is_settling(self) -> Bool { @stage is :settling(_) }
+pub fn Meter.is_settling(self) -> Bool { @stage is :settling(_, _) }
 
 // Halfway through the window's least length, once it has opened.
 pub fn Meter.midpoint(self) -> MonotonicTime? {

@@ -132,6 +132,8 @@ fn Runner.work(edit self, signals: sockets.SignalQueue) {
   var now = Clock.monotonic()
   while not @must_abort {
     invariant @pool.launched == old @pool.launched + launches()
+    invariant @pool.running == old @pool.running + launches() - Runner.finish.calls.size
+    invariant @stop_requests() <= (old self).stop_requests() + Runner.interrupt.calls.size
 
     @refill(signals, now)
     if @pool.running == 0 { return }
@@ -217,7 +219,7 @@ fn Runner.note_refusal(edit self, item: Item, reason: LogLine, now: MonotonicTim
   claim @tuner == old @tuner
     or any report.plan(worded) returned line { worded == @tuner and log(line) called }
   claim if @tuner != old @tuner {
-    @phase_began == now and @meter == Meter(@tuner.size(), @pool.running, @window)
+    @has_new_phase(old @meter.size, now)
   } else {
     @phase_began == old @phase_began and @meter == old @meter
   }
@@ -245,9 +247,7 @@ fn Runner.finish(edit self, job: Job, outcome: Outcome, now: MonotonicTime) {
 
   @pool.finish()
   @is_refused = false
-
-  // This job may open the window, and the waits have to be from the same time as the throughput.
-  if @meter.is_settling() { @sampler.reset() }
+  @stop_waiting_for(job, now)
   @meter.record(job.started, now, if outcome is :succeeded { job.bytes } else { 0 })
   match outcome {
     :succeeded => @summary.succeeded += 1
@@ -261,7 +261,14 @@ fn Runner.finish(edit self, job: Job, outcome: Outcome, now: MonotonicTime) {
 fn Runner.note_slow_jobs(edit self, now: MonotonicTime) {
   for (job, pid) in @jobs.newly_slow(now) {
     log("slow: the job for {job.item.name} (pid {pid}) is still running")
+    @stop_waiting_for(job, now)
   }
+}
+
+fn Runner.stop_waiting_for(edit self, job: Job, now: MonotonicTime) {
+  // This job may open the window, and the waits have to be from the same time as the throughput.
+  if @meter.is_settling() { @sampler.reset() }
+  @meter.release(job.item.line, now)
 }
 
 fn Runner.tune(edit self, now: MonotonicTime) {
@@ -271,7 +278,7 @@ fn Runner.tune(edit self, now: MonotonicTime) {
   // Each phase is timed from its own start, and has a new meter that knows of the running jobs.
   claim before Tuner.abandon_if_overdue(_, elapsed) { elapsed == now - old @phase_began }
   claim if Tuner.observe called or Tuner.abandon_if_overdue returned some(_) {
-    @phase_began == now and @meter == Meter(@tuner.size(), @pool.running, @window)
+    @has_new_phase(old @meter.size, now)
   } else {
     @phase_began == old @phase_began and @meter == old @meter
   }
@@ -300,8 +307,20 @@ fn Runner.tune(edit self, now: MonotonicTime) {
 
 fn Runner.begin_phase(edit self, now: MonotonicTime) {
   log(report.plan(@tuner))
-  @meter = Meter(@tuner.size(), @pool.running, @window)
+
+  // If the size is the same, the last measurement has already waited for its holdovers.
+  holdovers = if @tuner.size() != @meter.size { @jobs.lines_not_slow() } else { Set<Int>() }
+  @meter = Meter(@tuner.size(), @pool.running, @window, holdovers)
   @phase_began = now
+}
+
+spec fn Runner.has_new_phase(self, earlier_size: Int, now: MonotonicTime) -> Bool {
+  @phase_began == now
+    and if @tuner.size() == earlier_size {
+      @meter == Meter(@tuner.size(), @pool.running, @window)
+    } else {
+      @meter == Meter(@tuner.size(), @pool.running, @window, @jobs.lines_not_slow())
+    }
 }
 
 // On a crowded machine the runner queues too, so a pause can outlast several windows. Each window
