@@ -129,3 +129,12 @@ test "steps of a quarter, an eighth and a sixteenth are tried both ways, anew af
   expect trials_on([64], 13) == [80, 48, 72, 56, 68, 60, 80]
   expect trials_on([64, 72], 8) == [80, 48, 72, 90]
 }
+
+test "a result from before a slowdown doesn't make the pool grow" {
+  var tuner = Tuner(usual, 4)
+  for throughput in [10_000, 10_200, 10_000] { _ = tuner.observe(measured(throughput)) }
+  tuner.phase = :trying(3, measured(9200))
+  for throughput in [7000, 9200] { _ = tuner.observe(measured(throughput)) }
+  expect tuner.kept == 4
+  expect tuner.curve.at(3) == 7000 and tuner.curve.at(4) == 9200 and tuner.curve.at(5) == 9384
+}
