@@ -106,6 +106,18 @@ pub fn Tuner.observe(edit self, measured: Measurement) -> Verdict? {
       }
   }
 
+  // However the machine has slowed, no older result looks better beside the new baseline than it
+  // did beside the old one.
+  claim if result is some(:accepted(judged, _, _)) and (old @curve).at(old @kept) is some(earlier) {
+    every was in old @curve.points {
+      every point in @curve.points {
+        if point.size == was.size and point.size != judged.size {
+          point.throughput * earlier <= was.throughput * judged.baseline()
+        }
+      }
+    }
+  }
+
   // The load has changed if the baseline is too far from the same size's record, and only then.
   claim if result is some(:accepted(judged, _, has_load_changed)) {
     has_load_changed == any point in old @curve.points {

@@ -138,3 +138,18 @@ test "a result from before a slowdown doesn't make the pool grow" {
   expect tuner.kept == 4
   expect tuner.curve.at(3) == 7000 and tuner.curve.at(4) == 9200 and tuner.curve.at(5) == 9384
 }
+
+test "a gradual change of speed that hits every size alike doesn't move the pool" (seed: u64) {
+  var rng = random.new(seed)
+  knee = 1 + rng.below(16)
+  var tuner = Tuner(usual, 1 + rng.below(30)), speed = 1_000_000_000
+  run_on_machine(edit tuner, knee)
+
+  // Each window is up to 3% slower than the last, or up to 1% faster.
+  thousandths = 970 + rng.below(41)
+  for _ in 0..60 {
+    speed = speed * thousandths / 1000
+    _ = tuner.observe(measured(throughput_at(tuner.size(), knee) * speed / 1_000_000_000))
+    expect tuner.kept == knee
+  }
+}
