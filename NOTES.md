@@ -6,7 +6,6 @@
 - **May the pool gain throughput at the other work's expense?** Only up to a point. No larger pool is tried while jobs queue for processors more than half the time, unless the user raises `--max-queueing`. That limits trials and not verdicts. The spec says to keep the smallest pool near the best observed throughput, so a verdict may move to a larger size that has been measured, however crowded the processors are. Should the limit overrule that?
 - **What about a job that leaves a process in the background?** It's taken to be still working, so it keeps its worker and nothing is killed. A job that starts a daemon therefore never ends, and the daemon has to be started before the run.
 - **What about a start that breaks off, and isn't refused?** If a start takes over 30 seconds, or fails with no error from the system, Stet can't tell whether the program ran. Trying again could run it twice, so it's logged as `failed: the job for PATH may not have started`, the run stops, and the line to resume from comes after it. That's the one exception to rule 3. Should it be tried again instead?
-- **Should old results expire?** They're only dropped after a sudden change in load. If the machine slows gradually, they look better than new ones, and the size wanders: on a model, between 15 and 22 workers where 16 were right.
 - **Should a trial look further than one step?** It doesn't, so with a `--tolerance` of 20 or more, a pool of 4 stays at 4, even if 16 would be four times as fast.
 
 ## Rules that must always hold
@@ -17,6 +16,7 @@
 5. The pool that's kept is the smallest one near the best throughput that was observed.
 6. The pool goes back to its earlier size after every trial, before anything is decided.
 7. Every decision is in the log.
+8. A slowdown that hits every size alike doesn't make an old result look better than a new one.
 
 ## Other rules
 - The whole list is read before anything runs. Empty lines are skipped, and so is a path that's spelled exactly like an earlier one.
@@ -34,5 +34,6 @@
 - A trial's step is a quarter, an eighth or a sixteenth of the pool, and at least one worker.
 - Baselines also disagree if their queueing or their storage waits differ by more than 20 percentage points, and by more than a fifth of the larger. Without scheduler readings, throughput alone decides.
 - A trial that takes ten times as long as its baseline is abandoned, so that stuck jobs can't keep the pool at a trial's smaller size. That includes its wait to begin.
-- Each new throughput at a size is averaged with the one on record. The record is dropped when an accepted trial's baseline differs from it by more than `--drift`.
+- The record is dropped when an accepted trial's baseline differs from it by more than `--drift`. Otherwise every older result is multiplied by that baseline over the record for the baseline's size. Each new throughput is then averaged with the one on record for its size.
+- A result isn't scaled if that record is 0, or the product would overflow. Either takes `--tolerance 100`, with which the results decide nothing.
 - A second signal is ignored if it's SIGHUP, or comes within half a second of the first. Aborted jobs get SIGTERM, and SIGKILL three seconds later.

@@ -97,25 +97,22 @@ pub fn Tuner.observe(edit self, measured: Measurement) -> Verdict? {
     @kept == old @kept and @curve == old @curve
   }
 
-  // It adds its two observations, and the others are kept unless the load has changed.
+  // It adds its two observations, and the others are scaled to its baseline unless the load has
+  // changed.
   claim if result is some(:accepted(judged, _, false)) {
-    @curve.points.has((old @curve).averaged(judged.baseline_size, judged.baseline()))
-      and @curve.points.has((old @curve).averaged(judged.size, judged.during.throughput))
-      and every point in old @curve.points {
+    older = (old @curve).scaled_to(Point { size: old @kept, throughput: judged.baseline() })
+    @curve.points.has(older.averaged(judged.baseline_size, judged.baseline()))
+      and @curve.points.has(older.averaged(judged.size, judged.during.throughput))
+      and every point in older.points {
         point.size == judged.baseline_size or point.size == judged.size or @curve.points.has(point)
       }
   }
 
   // However the machine has slowed, no older result looks better beside the new baseline than it
   // did beside the old one.
-  claim if result is some(:accepted(judged, _, _)) and (old @curve).at(old @kept) is some(earlier) {
-    every was in old @curve.points {
-      every point in @curve.points {
-        if point.size == was.size and point.size != judged.size {
-          point.throughput * earlier <= was.throughput * judged.baseline()
-        }
-      }
-    }
+  claim if result is some(:accepted(judged, _, _)) {
+    baseline = Point { size: old @kept, throughput: judged.baseline() }
+    @curve.flatters_nothing_in(old @curve, baseline, judged.size)
   }
 
   // The load has changed if the baseline is too far from the same size's record, and only then.
@@ -198,7 +195,9 @@ fn Tuner.abandon(edit self, tried: Workers) {
 }
 
 fn Tuner.conclude(edit self, finished: Trial) -> Verdict {
-  require @policy.allows(finished.size) and finished.baseline_size == @kept
+  require @policy.allows(finished.size)
+    and finished.baseline_size == @kept
+    and finished.size != @kept
 
   if finished.flaw(@policy.drift) is some(flaw) {
     @phase = @plan(finished.closing)
@@ -209,8 +208,10 @@ fn Tuner.conclude(edit self, finished: Trial) -> Verdict {
   has_load_changed = @curve.at(@kept) is some(earlier)
     and not trial.agree(earlier, finished.baseline(), @policy.drift)
   if has_load_changed { @curve = Curve() }
-  @curve.record(@kept, finished.baseline())
-  @curve.record(finished.size, finished.during.throughput)
+  @curve.record_trial(
+    Point { size: @kept, throughput: finished.baseline() },
+    Point { size: finished.size, throughput: finished.during.throughput },
+  )
 
   choice = @curve.choose(@policy.tolerance)
   if choice.kept.size == @kept {

@@ -101,12 +101,16 @@ test "a trial that doesn't end is abandoned, and the next goes the other way" {
 
 test "while it's crowded, a verdict still goes back to a larger size that was better" {
   var tuner = Tuner(usual, 5)
-  crowded = Waits { queueing: 80, storage: 0 }
-  for throughput in [1000, 960, 1000] { _ = tuner.observe(measured(throughput, crowded)) }
-  expect tuner.kept == 4
+  (nearly_crowded, crowded) =
+    (Waits { queueing: 50, storage: 0 }, Waits { queueing: 65, storage: 0 })
+  for throughput in [1000, 960, 1000, 960, 700, 960] {
+    _ = tuner.observe(measured(throughput, nearly_crowded))
+  }
 
-  // On a second look, 4 workers are more than 5% short of what 5 did.
-  for throughput in [920, 700, 920] { _ = tuner.observe(measured(throughput, crowded)) }
+  expect tuner.kept == 4 and tuner.size() == 5
+
+  // On a second look, 4 workers are more than 5% short of what 5 do.
+  for throughput in [1100, 960] { _ = tuner.observe(measured(throughput, crowded)) }
   expect tuner.kept == 5
   for _ in 0..30 {
     _ = tuner.observe(measured(200 * tuner.size(), crowded))
@@ -152,4 +156,13 @@ test "a gradual change of speed that hits every size alike doesn't move the pool
     _ = tuner.observe(measured(throughput_at(tuner.size(), knee) * speed / 1_000_000_000))
     expect tuner.kept == knee
   }
+}
+
+test "a change is judged before the record is scaled, and a trial is averaged in afterward" {
+  (baseline, at_five) = each((11_000, (11_220 + 8000) / 2), (9000, (9180 + 8000) / 2), (8999, 8000))
+  var tuner = Tuner(usual, 4)
+  for throughput in [10_000, 10_200, 10_000] { _ = tuner.observe(measured(throughput)) }
+  tuner.phase = :trying(5, measured(baseline))
+  for throughput in [8000, baseline] { _ = tuner.observe(measured(throughput)) }
+  expect tuner.curve.at(4) == baseline and tuner.curve.at(5) == at_five
 }
