@@ -734,3 +734,27 @@ test "a measurement that waited for a slow job has no readings from that wait" {
     ]
   })
 }
+
+test "a sample is followed by a pause that holds sampling to about 2% of the time" {
+  // The simulated disk only ends a stall at certain times, and these are among them.
+  length = each(10ms, 150ms, 1270ms)
+  sim.set_max_delay(0ms)
+  with_tool(() => {
+    write_photos(1)
+    write_readings(0, 0, "S", 0s)
+    Exec.register("prepare", Script { steps: [:sleep(length * 60)] })
+    scenarios.set_disk_fault(:stalled("/proc"))
+    process = start_command("list prepare")
+    wait(length)
+    scenarios.set_disk_fault(:ok)
+
+    // The next sample gives itself away, by a warning about this file.
+    wait(length / 2)
+    write_file("/proc/{first_pid}/task/odd/stat", "")
+    wait(length * 45)
+    expect not process.stderr().contains("warning")
+    wait(length * 10)
+    expect process.stderr().contains("warning: some scheduler readings")
+    expect process.wait_for_exit(1m) == 0
+  })
+}
