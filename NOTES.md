@@ -1,17 +1,12 @@
 # Notes
 
 ## Open questions
-- **Does "launched once" reach across runs?** It's taken to mean within one run. Nothing is saved, and a run that stops early says where in the list to resume. That's only in the log, so it's lost if Ctrl-C also ends the log's reader, as with `2>&1 | tee`.
-- **How near is "near the best", and how much disagreement is "too much"?** The spec gives no numbers. They're 5% and 10% unless the user chooses others.
-- **May the pool gain throughput at the other work's expense?** Only up to a point. No larger pool is tried while jobs queue for processors more than half the time, unless the user raises `--max-queueing`. That limits trials and not verdicts. The spec says to keep the smallest pool near the best observed throughput, so a verdict may move to a larger size that has been measured, however crowded the processors are. Should the limit overrule that?
-- **What about a job that leaves a process in the background?** It's taken to be still working, so it keeps its worker and nothing is killed. A job that starts a daemon therefore never ends, and the daemon has to be started before the run.
 - **What about a start that breaks off, and isn't refused?** If a start takes over 30 seconds, or fails with no error from the system, Stet can't tell whether the program ran. Trying again could run it twice, so it's logged as `failed: the job for PATH may not have started`, the run stops, and the line to resume from comes after it. That's the one exception to rule 3. Should it be tried again instead?
-- **Should a trial look further than one step?** It doesn't, so with a `--tolerance` of 20 or more, a pool of 4 stays at 4, even if 16 would be four times as fast.
 
 ## Rules that must always hold
 1. I never have more jobs running than my maximum, and while photos are waiting the pool is refilled to at least my minimum, unless a start has been refused.
 2. No job is ended to make the pool smaller, or for being slow.
-3. Each photo is launched once: none twice, and none left out. Every photo before the line to resume from was started exactly once, unless its path is too long, and none from that line on was started.
+3. Each photo is launched once in a run: none twice, and none left out. Every photo before the line to resume from was started exactly once, unless its path is too long, and none from that line on was started.
 4. A trial changes nothing if the baselines on either side of it disagree too much.
 5. The pool that's kept is the smallest one near the best throughput that was observed.
 6. The pool goes back to its earlier size after every trial, before anything is decided.
@@ -22,7 +17,7 @@
 - The whole list is read before anything runs. Empty lines are skipped, and so is a path that's spelled exactly like an earlier one.
 - A job gets its path as it's spelled in the list, with `./` in front if it begins with `-`, `+` or `@`.
 - Jobs share the runner's output and error, and get no input. They have no time limit, and one that fails isn't tried again. One that needs the terminal, as to ask for a password, is ended and counts as failed. If the runner is killed, so are they and all the processes that they started, unless their helpers are killed with it.
-- A job lasts until every process that it started has ended.
+- A job lasts until every process that it started has ended, so a background process keeps its worker.
 - A job that has run for ten times `--window` is logged as slow at that time, once, even if the queue is empty or the run is stopping. It keeps its worker, and no worker is added for it. The pid is that of the user's program, even if only a background process of the job is left.
 - A file whose size can't be read is still launched, with a warning, and counts as no bytes.
 - A refused start, as when the system is out of processes or descriptors, is neither a launch nor a failed job. Its photo stays first in the queue, and is tried again when a running job ends. It's logged as a warning, at most once between two measurements.
