@@ -37,7 +37,10 @@ pub fn Curve.record_trial(edit self, baseline: Point, tried: Point) {
   claim @flatters_nothing_in(old self, baseline, tried.size)
 
   self = @scaled_to(baseline)
+  spec scaled = self
   prove @flatters_nothing_in(old self, baseline, tried.size)
+
+  // The baseline's own record is now no higher than the baseline, and averaging keeps it so.
   prove every point in @points {
     point.size != baseline.size or point.throughput <= baseline.throughput
   }
@@ -56,7 +59,9 @@ pub fn Curve.record_trial(edit self, baseline: Point, tried: Point) {
   }
 
   prove @flatters_nothing_in(old self, baseline, tried.size)
+  spec averaged = scaled.averaged(baseline.size, baseline.throughput)
   @record(tried.size, tried.throughput)
+  prove @points.has(averaged)
 }
 
 // Apart from the size that was tried, no result looks better beside this baseline than it did

@@ -142,6 +142,7 @@ fn Runner.work(edit self, signals: sockets.SignalQueue) {
     now = Clock.monotonic()
     while @jobs.next_ended() is some((job, outcome)) { @finish(job, outcome, now) }
     @note_slow_jobs(now)
+    prove @stop_requests() <= (old self).stop_requests() + Runner.interrupt.calls.size
     if received is some(signal) { @interrupt(signal, now) }
     if @pool.has_waiting() and not @is_draining { @tune(now) }
   }
@@ -179,7 +180,13 @@ fn Runner.refill(edit self, signals: sockets.SignalQueue, now: MonotonicTime) {
       and last sockets.SignalQueue.next returned none
   }
 
-  claim @is_draining or @is_refused or not @pool.has_waiting() or @pool.running >= @tuner.policy.min
+  claim not @is_refused or old @is_refused or Jobs.launch returned :refused(_)
+  claim @is_draining
+    or @is_refused
+    or not @pool.has_waiting()
+    or @pool.running >= @tuner.size() >= @tuner.policy.min
+  claim @pool.running == old @pool.running + launches()
+  claim @stop_requests() <= (old self).stop_requests() + Runner.interrupt.calls.size
   claim @items == old @items and @pool.launched >= old @pool.launched
   claim launches() == @pool.launched - old @pool.launched
   claim before Jobs.launch(_, item, _) { (old @items).get(old @pool.launched + launches()) == item }
@@ -245,6 +252,9 @@ fn Runner.finish(edit self, job: Job, outcome: Outcome, now: MonotonicTime) {
       and bytes == if outcome is :succeeded { job.bytes } else { 0 }
   }
 
+  // A refused start gets another try.
+  claim not @is_refused
+
   @pool.finish()
   @is_refused = false
   @stop_waiting_for(job, now)
@@ -272,7 +282,7 @@ fn Runner.stop_waiting_for(edit self, job: Job, now: MonotonicTime) {
 }
 
 fn Runner.tune(edit self, now: MonotonicTime) {
-  // A pool that can't be kept full says nothing about its size.
+  // A pool that's running down says nothing about its size.
   proved require @pool.launched < @pool.total and not @is_draining
 
   // Each phase is timed from its own start, and has a new meter that knows of the running jobs.
