@@ -519,7 +519,8 @@ test "a refusal ends a trial of a larger pool, and not the run" {
   })
 }
 
-test "whatever is refused, photos before the resume line start once, and no others" (seed: u64) {
+// Draws refusals, job lengths, a pool and the time of a signal.
+fn check_run_with_refusals(seed: u64) {
   var rng = random.new(seed)
   count = 40
   lengths = List.filled_by(count, _ => 1ms * (10 + rng.below(50)))
@@ -549,6 +550,26 @@ test "whatever is refused, photos before the resume line start once, and no othe
     expect process.stderr().contains("done: {done} succeeded, 0 failed\n")
     expect exit_code == if is_signaled { 143 } else if done < count { 1 } else { 0 }
   })
+}
+
+test "whatever is refused, photos before the resume line start once, and no others" (seed: u64) {
+  check_run_with_refusals(seed)
+}
+
+test "a signal at any time before the last refusal is logged still ends rush by that signal" {
+  delay = 1ms * each(1..16)
+  with_tool(() => {
+    refuse_once("a")
+    process = start_command("list prepare")
+    wait(delay)
+    is_signaled = not process.stderr().contains("couldn't start")
+    if is_signaled { process.signal(:term) }
+    expect process.wait_for_exit(1m) == if is_signaled { 143 } else { 1 }
+  })
+}
+
+test "a drawn signal that came during the last refusal isn't lost" {
+  check_run_with_refusals(7628489960734357134)
 }
 
 test "a refused start is tried again each time that a job ends, and not before" {

@@ -133,15 +133,27 @@ fn Runner.work(edit self, signals: sockets.SignalQueue) {
   while not @must_abort {
     invariant @pool.launched == old @pool.launched + launches()
     invariant @pool.running == old @pool.running + launches() - Runner.finish.calls.size
+
+    // Each step toward an abort takes a signal of its own.
     invariant @stop_requests() <= (old self).stop_requests() + Runner.interrupt.calls.size
 
     @refill(signals, now)
-    if @pool.running == 0 { return }
+    if @pool.running == 0 {
+      // A signal may have come during a refused start, and there's no wait left to read it.
+      if signals.next(wait: 0s) is some(signal) { @interrupt(signal, Clock.monotonic()) }
+
+      // A refill only leaves the pool empty if there's nothing more to launch.
+      prove @is_draining or @pool.launched == @items.size
+      return
+    }
+
     @sample_if_due()
     received = @wait(signals)
     now = Clock.monotonic()
     while @jobs.next_ended() is some((job, outcome)) { @finish(job, outcome, now) }
     @note_slow_jobs(now)
+
+    // Jobs that end or are slow bring no abort nearer.
     prove @stop_requests() <= (old self).stop_requests() + Runner.interrupt.calls.size
     if received is some(signal) { @interrupt(signal, now) }
     if @pool.has_waiting() and not @is_draining { @tune(now) }
@@ -192,6 +204,7 @@ fn Runner.refill(edit self, signals: sockets.SignalQueue, now: MonotonicTime) {
   claim before Jobs.launch(_, item, _) { (old @items).get(old @pool.launched + launches()) == item }
 
   while not @is_draining and not @is_refused {
+    // The bound is the size on entry, since a refusal may abandon a trial.
     invariant @pool.running <= max(old @pool.running, (old @tuner).size())
     invariant if Jobs.launch returned :refused(_) {
       @is_draining == (@pool.running == 0) and @is_refused != @is_draining
