@@ -186,6 +186,13 @@ fn Runner.refill(edit self, signals: sockets.SignalQueue, now: MonotonicTime) {
 
   claim if Jobs.launch returned :refused(_) { @is_draining == (@pool.running == 0) }
 
+  // It doesn't give up a trial, or the run, without cause.
+  claim before Runner.note_refusal(_, _, _, _) { last Jobs.launch returned :refused(_) }
+  claim not @is_draining
+    or old @is_draining
+    or Runner.interrupt called
+    or Jobs.launch returned :refused(_) | :uncertain
+
   // It checks for a signal before each launch, and only launches if there was none.
   claim before Jobs.launch(_, _, _) {
     sockets.SignalQueue.next.calls.size > Jobs.launch.calls.size
