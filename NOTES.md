@@ -1,27 +1,31 @@
 # Notes
 
 ## Open questions
-- **What about a start that breaks off, and isn't refused?** If a start takes over 30 seconds, or fails with no error from the system, Stet can't tell whether the program ran. Trying again could run it twice, so it's logged as `failed: the job for PATH may not have started`, the run stops, and the line to resume from comes after it. That's the one exception to rule 3. Should it be tried again instead?
+None.
 
 ## Rules that must always hold
 1. I never have more jobs running than my maximum, and while photos are waiting the pool is refilled to at least my minimum, unless a start has been refused.
 2. No job is ended to make the pool smaller, or for being slow.
-3. Each photo is launched once in a run: none twice, and none left out. Every photo before the line to resume from was started exactly once, unless its path is too long, and none from that line on was started.
+3. Each photo that's due is launched once in a run: none twice, and none left out. Without a journal, all are due. With one, those that are waiting are, and those in a state that I asked to retry. Every due photo before the line to resume from was started exactly once, unless its path is too long or its start broke off, and none from that line on was started.
 4. A trial changes nothing if the baselines on either side of it disagree too much.
 5. The pool that's kept is the smallest one near the best throughput that was observed.
 6. The pool goes back to its earlier size after every trial, before anything is decided.
 7. Every decision is in the log.
 8. A slowdown that hits every size alike doesn't make an old result look better than a new one.
+9. Whenever and however rush is stopped or killed, runs that share a journal never launch a photo again unless I ask to retry its state.
+10. A photo shows as succeeded only if its job did, and a kill leaves at most `--max` more photos unfinished.
+11. Rush writes no file but the journal, and without `--journal` it writes none and skips nothing.
 
 ## Other rules
 - The whole list is read before anything runs. Empty lines are skipped, and so is a path that's spelled exactly like an earlier one.
 - A job gets its path as it's spelled in the list, with `./` in front if it begins with `-`, `+` or `@`.
-- Jobs share the runner's output and error, and get no input. They have no time limit, and one that fails isn't tried again. One that needs the terminal, as to ask for a password, is ended and counts as failed. If the runner is killed, so are they and all the processes that they started, unless their helpers are killed with it.
+- Jobs share the runner's output and error, and get no input. They have no time limit, and one that fails isn't tried again in that run. One that needs the terminal, as to ask for a password, is ended and counts as failed. If the runner is killed, so are they and all the processes that they started, unless their helpers are killed with it.
 - A job lasts until every process that it started has ended, so a background process keeps its worker.
 - A job that has run for ten times `--window` is logged as slow at that time, once, even if the queue is empty or the run is stopping. It keeps its worker, and no worker is added for it. The pid is that of the user's program, even if only a background process of the job is left.
 - A file whose size can't be read is still launched, with a warning, and counts as no bytes.
 - A refused start, as when the system is out of processes or descriptors, is neither a launch nor a failed job. Its photo stays first in the queue, and is tried again when a running job ends. It's logged as a warning, at most once between two measurements.
 - If a start is refused with no job running, that's always logged, and the run stops with that photo's line to resume from. A path that's too long fails alone.
+- A start that takes over 30 seconds, or fails with no error from the system, has broken off, and may have run. It's logged as `failed: the job for PATH may not have started` and counted as failed in `done:`. The run stops, the line to resume from comes after it, and a journal has it as unfinished.
 - A trial of a larger pool that meets a refusal is abandoned. Any other measurement goes on, and is logged under the size that was asked for.
 - A measurement begins once any surplus jobs, and one more for each worker, have ended, and every job that was running when the size last changed has ended or been logged as slow. It lasts until at least eight jobs, and two for each worker, have ended.
 - A job that began before a measurement counts for its part inside, or for nothing if it outlasts it. One that began inside and is still running is taken to keep the others' pace, up to the size of its file.
@@ -32,3 +36,10 @@
 - The record is dropped when an accepted trial's baseline differs from it by more than `--drift`. Otherwise every older result is multiplied by that baseline over the record for the baseline's size. Each new throughput is then averaged with the one on record for its size.
 - A result isn't scaled if that record is 0, or the product would overflow. Either takes `--tolerance 100`, with which the results decide nothing.
 - A second signal is ignored if it's SIGHUP, or comes within half a second of the first. Aborted jobs get SIGTERM, and SIGKILL three seconds later.
+- The closing `journal:` line comes between `done:` and `not launched:`.
+- A journal has to be a regular file, or a link to one. It's opened after the options, the program and the list have been accepted, so a run that's refused for those doesn't create it.
+- Nothing is written to a journal until the first launch. So a disk that's already full gives the warning and exit 1, unless FILE can't even be created.
+- A journal with a damaged record is refused, since skipping the record could launch its photo again. One that's cut short, even in its heading, is read up to the cut.
+- A journal that's moved, removed or changed by something else during a run counts as one that can't be written.
+- After a failed write, rush still tries to record how the running jobs end. A photo stays unfinished if its end can't be recorded, or if its start was refused and the disk won't let its record be removed, which takes no space.
+- `--show` accepts the tuning options, and ignores them. It exits 2 if the list is refused, and doesn't exit 0 if its output is lost.
