@@ -1,0 +1,25 @@
+// What has become of each photo.
+import ./queue { Item }
+
+pub type State =
+  | waiting     // never launched
+  | succeeded   // its latest job succeeded
+  | failed      // its latest job failed
+  | unfinished  // it may have run, but its end isn't known
+
+pub type States { by_name: Map<Text, State> = Map() }
+
+pub fn States.new() -> States { States {} }
+
+pub fn States.get(self, name: Str) -> State { @by_name.get(name) else :waiting }
+
+pub fn States.set(edit self, name: Str, state: State) { @by_name[name] = state }
+
+// The items that are in one of these states, in their order.
+pub fn States.select(self, items: [Item], wanted: [State]) -> List<Item> {
+  items.filter(item => wanted.has(@get(item.name)))
+}
+
+pub fn States.count(self, items: [Item], state: State) -> Size {
+  items.count(item => @get(item.name) == state)
+}
