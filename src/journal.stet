@@ -1,0 +1,65 @@
+// The file that keeps the photos' states from one run to the next. Each record is written at once,
+// so it survives a kill. None is synced, since that would take longer than a quick job.
+import io
+import ./records { Contents, Unreadable }
+import ./states { State, States }
+
+pub data InUse {}
+
+// A run's hold on a journal. The system releases it however the run ends.
+pub type Journal {
+  appender: io.Appender,
+  pub readonly states: States,
+  // Any bytes from here on are a record that was cut short.
+  end: Size,
+  undo: Undo? = none,
+}
+
+// How things stood before the latest record.
+data Undo { name: Text, state: State, end: Size }
+
+// Creates the file if it's missing, and otherwise leaves it as it is until the first record.
+pub fn Journal.open(path: Path) -> Journal {
+  appender = io.open_appender(path, wait: 0s) catch io.Error { reason: :busy, .. } { fail InUse {} }
+  Contents { states, end } = read_contents(appender.file)
+  Journal { appender, states, end }
+}
+
+// It takes no lock, so it works during a run, and never keeps one out.
+pub fn read_states(path: Path) -> States { read_contents(io.open(path)).states }
+
+fn read_contents(file: io.File) -> Contents {
+  kind = file.stat().kind
+  if kind is not :file {
+    fail file.error(if kind is :folder { :is_folder } else { :not_file })
+  }
+
+  // A file that was named by mistake may be too large to read.
+  if file.read_exact(0, records.heading.size) is some(start) and start != records.heading.bytes {
+    fail Unreadable.not_a_journal
+  }
+
+  loop {
+    // A run may take back a record meanwhile.
+    bytes = file.read_all() catch io.Error { reason: :changed, .. } { continue }
+    return records.parse(bytes)
+  }
+}
+
+// If it fails, the photo keeps its state.
+pub fn Journal.record(edit self, name: Str, state: State) {
+  if @appender.size > @end { @appender.cut_to(@end) }
+  record = records.encode(name, state)
+  @appender.add(if @end == 0 { concat([records.heading, record]) } else { record })
+  @undo = Undo { name, state: @states.get(name), end: @end }
+  @states.set(name, state)
+  @end = @appender.size
+}
+
+// Removes the latest record. Unlike adding another, that works on a full disk.
+pub fn Journal.take_back(edit self) {
+  undo = @undo.take() else panic("there's no record to take back")
+  @appender.cut_to(undo.end)
+  @states.set(undo.name, undo.state)
+  @end = undo.end
+}
