@@ -22,7 +22,10 @@ pub type Launch =
   | uncertain         // The start broke off, and the program may have run until then.
   | refused(LogLine)  // Nothing ran, so it's safe to try again.
 
-pub type Outcome = succeeded | failed(LogLine)
+pub type Outcome =
+  | succeeded
+  | failed(LogLine)
+  | unknown(LogLine)  // Its start broke off.
 
 // `pid` is the user's program, and not its helper. `slow_at` is none once that time has been noted.
 data Running { pid: Int, slow_at: MonotonicTime? }
@@ -159,7 +162,7 @@ fn outcome_of(status: exec.ExitStatus) -> Outcome {
     :killed(signal) => :failed("was killed by signal {signal}")
     :needs_terminal => :failed("needed the terminal")
     :failed(:too_large) => :failed("has too long a path")
-    :failed(cause) => :failed("may not have started: {cause}")
+    :failed(cause) => :unknown("may not have started: {cause}")
     :not_runnable => panic("a refused start isn't a job")
     :timed_out | :too_large | :canceled => panic("jobs have no limits, and aren't stopped singly")
   }

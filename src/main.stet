@@ -5,10 +5,12 @@ import exec
 import io
 import unix
 import ./jobs { Recipe }
+import ./journal { InUse, Journal }
 import ./pool { Workers }
 import ./queue
+import ./records { Unreadable }
 import ./report { log }
-import ./runner { Tuning }
+import ./runner { Summary, Tuning }
 import ./trial { Percent }
 import ./tuner { Policy }
 
@@ -32,6 +34,7 @@ data Options {
   tolerance: Percent = 5,   // how far below the best throughput is still near it
   drift: Percent = 10,      // how far a trial's two baselines may differ in throughput
   max_queueing: Size = 50,  // try no larger pool while jobs queue for processors more than this
+  journal: cli.File?,       // keep each file's state here, and launch only those that are waiting
 }
 
 Options is cli.Cli {
@@ -41,6 +44,7 @@ Options is cli.Cli {
   tolerance as "--tolerance PERCENT"
   drift as "--drift PERCENT"
   max_queueing as "--max-queueing PERCENT"
+  journal as "--journal FILE"
 }
 
 type Window = Duration where it > 0s, "has to be longer than 0s"
@@ -87,7 +91,7 @@ fn read_items(options: Options) -> List<queue.Item> {
 fn main() -> u8 {
   // There's one run, of the whole list, tuned as the options say for this machine.
   claim runner.run.calls.size <= 1
-  claim before runner.run(items, _, tuning) {
+  claim before runner.run(items, _, tuning, _) {
     queue.parse returned items and Options.tuning returned tuning
   }
 
@@ -106,9 +110,43 @@ fn main() -> u8 {
     }
   }
 
-  summary = runner.run(items, recipe, tuning)
+  if options.journal is some(file) {
+    return resume(file.path(), items, recipe, tuning) catch e {
+      match e {
+        io.Error(cause) => io.report(2, "rush: {cause}")
+        Unreadable(problem) => io.report(2, "rush: {file} {problem.message}")
+        InUse(_) => io.report(2, "rush: {file} is in use by another run")
+      }
+    }
+  }
+
+  var no_journal: Journal? = none
+  summary = runner.run(items, recipe, tuning, edit no_journal)
+  log_done(summary)
+  conclude(summary, summary.failed == 0 and summary.resume_at is none)
+}
+
+// Runs the items that are waiting. It only fails before it has launched or written anything.
+fn resume(path: Path, items: [queue.Item], recipe: Recipe, tuning: Tuning) -> u8 {
+  opened = Journal.open(path)
+  log(report.tally(opened.states, items))
+  due = opened.states.select(items, [:waiting])
+
+  var lent: Journal? = opened
+  summary = runner.run(due, recipe, tuning, edit lent)
+  returned = lent else panic("a run gives its journal back")
+  log_done(summary)
+  log(report.tally(returned.states, items))
+  is_complete = returned.states.count(items, :succeeded) == items.size
+  conclude(summary, is_complete and not summary.has_journal_failed)
+}
+
+fn log_done(summary: Summary) {
   log("done: {summary.succeeded} succeeded, {summary.failed} failed")
+}
+
+fn conclude(summary: Summary, is_success: Bool) -> u8 {
   if summary.resume_at is some(line) { log("not launched: line {line} of the list onward") }
   if summary.signal is some(signal) { Signals.exit_with_signal(signal) }
-  if summary.failed > 0 or summary.resume_at is not none { 1 } else { 0 }
+  if is_success { 0 } else { 1 }
 }

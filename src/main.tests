@@ -4,7 +4,9 @@ import random
 import sim
 import system { FakeEnv }
 import time
-import server/scenarios { CommandResult, remove_file, run_command, start_command, wait, write_file }
+import server/scenarios {
+  CommandResult, main_host, read_file, remove_file, run_command, start_command, wait, write_file,
+}
 
 with scenarios
 
@@ -777,5 +779,156 @@ test "a sample is followed by a pause that holds sampling to about 2% of the tim
     wait(length * 10)
     expect process.stderr().contains("warning: some scheduler readings")
     expect process.wait_for_exit(1m) == 0
+  })
+}
+
+// The log's lines about the journal and the run as a whole.
+fn totals(stderr: Str) -> List<Text> {
+  without_times(stderr).filter(line => {
+    line.contains("journal") or line.cut(':').0 is "done" | "not launched"
+  })
+}
+
+// What the journal j says of each photo in the list, as in "succeeded failed waiting".
+fn saved_states() -> Text {
+  known = records.parse(scenarios.read_file_bytes("j") else []).states
+  list = read_file("list") else panic("there's a list")
+  list.words().map(name => known.get(name).name).join(" ")
+}
+
+test "a run with a journal launches only what's waiting, though the list and the program change" {
+  with_tool(() => {
+    Exec.register("prepare", Script { code: 1 }, ["b"])
+    first = run_command("--journal j list prepare")
+    expect first.exit_code == 1 and saved_states() == "succeeded failed succeeded"
+
+    second = run_command("--journal j --max 1 - prepare again", input: "d\nb\n\na\nd\n./a\n")
+    expect second.exit_code == 1 and launches()[3..] == ["prepare again d", "prepare again ./a"]
+    expect second.stderr.count("counting no bytes") == 2
+    expect totals(second.stderr) == [
+      "journal: 1 succeeded, 1 failed, 0 unfinished, 2 waiting",
+      "done: 2 succeeded, 0 failed",
+      "journal: 3 succeeded, 1 failed, 0 unfinished, 0 waiting",
+    ]
+
+    expect run_command("--journal j - prepare", input: "c\nd").exit_code == 0
+    expect launches().size == 5
+  })
+}
+
+test "a refused start leaves its photo waiting, and its line is that in the whole list" {
+  with_tool(() => {
+    write_file("list", "a\n\nb\nc\nd\ne\n")
+    _ = run_command("--journal j - prepare", input: "a\nc\ne")
+    refuse_once("d")
+    result = run_command("--journal j --max 1 list prepare")
+    expect result.exit_code == 1
+      and totals(result.stderr)[1..] == [
+        "done: 1 succeeded, 0 failed",
+        "journal: 4 succeeded, 0 failed, 0 unfinished, 1 waiting",
+        "not launched: line 5 of the list onward",
+      ]
+    expect saved_states() == "succeeded succeeded succeeded waiting succeeded"
+  })
+}
+
+test "a start that broke off is unfinished, and a path that's too long has failed" {
+  has_broken_off = each(true, false)
+  with_tool(() => {
+    Exec.spawn.answer_next(if has_broken_off { :timed_out } else { :failed(:too_large) })
+    result = run_command("--journal j list prepare")
+    expect result.exit_code == 1 and totals(result.stderr)[1].ends_with(" 1 failed")
+    expect saved_states()
+      == if has_broken_off { "unfinished waiting waiting" } else { "failed succeeded succeeded" }
+  })
+}
+
+test "the jobs that finish after a signal are recorded, and those that are aborted are unfinished" {
+  with_tool(() => {
+    Exec.register("prepare", Script { steps: [:sleep(1h)] }, ["b"])
+    process = start_command("--journal j --start 2 list prepare")
+    for _ in 0..2 {
+      wait(700ms)
+      process.signal(:int)
+    }
+
+    expect process.wait_for_exit(1m) == 130 and saved_states() == "succeeded unfinished waiting"
+    expect totals(process.stderr())[1..] == [
+      "done: 1 succeeded, 1 failed",
+      "journal: 1 succeeded, 0 failed, 1 unfinished, 1 waiting",
+      "not launched: line 3 of the list onward",
+    ]
+  })
+}
+
+test "a journal that can't be opened or read is refused, and left as it was" {
+  (file, message) = each(
+    ("list", `list isn't a journal`),
+    ("damaged", `damaged is damaged`),
+    ("nowhere/j", `"nowhere/j": no such file or folder`),
+  )
+  with_tool(() => {
+    write_file("damaged", "{records.heading}00000000 failed a\u{0}")
+    before = read_file(file)
+    expect run_command("--journal {file} list prepare")
+      == CommandResult { exit_code: 2, stderr: "rush: {message}\n" }
+    expect launches().is_empty() and read_file(file) == before
+  })
+}
+
+test "a journal is in use during a run, and not once that's killed" {
+  with_tool(() => {
+    process = start_command("--journal j --max 1 list prepare")
+    wait(1500ms)
+    expect run_command("--journal j list prepare")
+      == CommandResult { exit_code: 2, stderr: "rush: j is in use by another run\n" }
+    process.signal(:kill)
+    expect run_command("--journal j list prepare").exit_code == 1
+    expect launches() == ["prepare a", "prepare b", "prepare c"]
+    expect saved_states() == "succeeded unfinished succeeded"
+  })
+}
+
+fn leave_room(bytes: Int) {
+  main_host().edit_disk(disk => { disk.free_bytes = bytes })
+}
+
+test "a full disk is logged once and stops the launches, and the running jobs finish" {
+  is_freed = each(true, false)
+  with_tool(() => {
+    Exec.register("prepare", Script { steps: [:sleep(2s)] }, ["b"])
+    process = start_command("--journal j --start 2 list prepare")
+    wait(500ms)
+    leave_room(5)
+    wait(1s)
+    if is_freed { leave_room(1000) }
+    expect process.wait_for_exit(1m) == 1 and launches().size == 2 and Exec.signals.is_empty()
+    recorded = if is_freed { 1 } else { 0 }
+    expect totals(process.stderr())[1..] == [
+      "warning: the journal can't be written: the disk is full",
+      "done: 2 succeeded, 0 failed",
+      "journal: {recorded} succeeded, 0 failed, {2 - recorded} unfinished, 1 waiting",
+      "not launched: line 3 of the list onward",
+    ]
+  })
+}
+
+test "a photo whose launch can't be recorded isn't launched" {
+  with_tool(() => {
+    write_file("j", "")
+    leave_room(0)
+    result = run_command("--journal j list prepare")
+    expect result.exit_code == 1 and launches().is_empty()
+    expect result.stderr.ends_with("not launched: line 1 of the list onward\n")
+  })
+}
+
+test "no file is written but the journal" {
+  has_journal = each(true, false)
+  with_tool(() => {
+    options = if has_journal { "--journal j " } else { "" }
+    expect run_command("{options}list prepare").exit_code == 0
+    expect main_host().edit_disk(disk => disk.files.keys()).sorted().join(" ")
+      == if has_journal { "j list" } else { "list" }
   })
 }

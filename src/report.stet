@@ -2,6 +2,8 @@
 import system
 import ./meter { Measurement, Throughput }
 import ./pool { Workers }
+import ./queue { Item }
+import ./states { State, States }
 import ./trial { Flaw, Trial }
 import ./tuner { Tuner, Verdict }
 
@@ -44,6 +46,12 @@ pub fn verdict(decided: Verdict) -> LogLine {
       line
     }
   }
+}
+
+pub fn tally(known: States, items: [Item]) -> LogLine {
+  order: [State] = [:succeeded, :failed, :unfinished, :waiting]
+  counts = order.map(state => "{known.count(items, state)} {state.name}")
+  system.unquoted_line("journal: {counts.join(", ")}")
 }
 
 table explain(flaw: Flaw) -> LogLine {

@@ -1,13 +1,16 @@
 // The event loop. It keeps the pool at the size that the tuner asks for, and measures it.
+import io
 import sockets
 import tasks
 import unix
 import ./jobs { Job, Jobs, Outcome, Recipe }
+import ./journal { Journal }
 import ./meter { Meter }
 import ./pool { Pool, Workers }
 import ./queue { Item }
 import ./report { log }
 import ./scheduler { Sampler }
+import ./states { State }
 import ./tuner { Policy, Tuner }
 
 pub data Tuning { policy: Policy, start: Workers, window: Duration }
@@ -18,6 +21,7 @@ pub data Summary {
   failed: Int = 0,
   resume_at: Int? = none,
   signal: unix.SignalKind? = none,
+  has_journal_failed: Bool = false,
 }
 
 // The pause after a sample of /proc is this many times as long as the sample took, or the minimum.
@@ -37,6 +41,7 @@ type Runner {
   window: Duration,
   pool: Pool,
   jobs: Jobs,
+  journal: Journal?,
   tuner: Tuner,
   phase_began: MonotonicTime,
   meter: Meter,
@@ -64,7 +69,12 @@ spec fn launches() -> Int {
   Jobs.launch.calls.count(call => call.result is not some(:refused(_)))
 }
 
-pub fn run(take items: List<Item>, recipe: Recipe, tuning: Tuning) -> Summary {
+pub fn run(
+  take items: List<Item>,
+  recipe: Recipe,
+  tuning: Tuning,
+  edit journal: Journal?,
+) -> Summary {
   // The whole run launches each item in its turn, and says where it left off.
   claim before Jobs.launch(_, item, _) { items.get(launches()) == item }
   claim result.resume_at == items.get(launches())?.line
@@ -85,6 +95,7 @@ pub fn run(take items: List<Item>, recipe: Recipe, tuning: Tuning) -> Summary {
     items,
     window: tuning.window,
     jobs: Jobs(recipe, tuning.window * slow_job_windows),
+    journal: journal.take(),
     tuner: Tuner(tuning.policy, tuning.start),
     phase_began: Clock.monotonic(),
     meter: Meter(tuning.start, 0, tuning.window),
@@ -97,6 +108,7 @@ pub fn run(take items: List<Item>, recipe: Recipe, tuning: Tuning) -> Summary {
     if runner.must_abort { runner.abort() }
   })
 
+  journal = runner.journal.take()
   Summary { ..runner.summary, resume_at: runner.items.get(runner.pool.launched)?.line }
 }
 
@@ -226,6 +238,13 @@ fn Runner.refill(edit self, signals: sockets.SignalQueue, now: MonotonicTime) {
     }
 
     position = @pool.admit(@tuner.size()) else return
+
+    // The record comes first, or a kill could leave a photo that had run as waiting.
+    if not @record(@items[position], :unfinished) {
+      @pool.put_back()
+      return
+    }
+
     match @jobs.launch(@items[position], now) {
       :launched => @note_slow_jobs(Clock.monotonic())
       // Trying again might run it twice, and carrying on might use up the queue with nothing done.
@@ -251,8 +270,12 @@ fn Runner.note_refusal(edit self, item: Item, reason: LogLine, now: MonotonicTim
     @phase_began == old @phase_began and @meter == old @meter
   }
 
+  if edit @journal is some(journal) {
+    journal.take_back() catch e { @note_journal_failure(e) }
+  }
+
   if @pool.running == 0 { @is_draining = true } else { @is_refused = true }
-  if @is_draining or not @has_logged_refusal {
+  if @pool.running == 0 or not @has_logged_refusal {
     log("warning: the job for {item.name} couldn't start: {reason}")
     @has_logged_refusal = true
   }
@@ -275,17 +298,44 @@ fn Runner.finish(edit self, job: Job, outcome: Outcome, now: MonotonicTime) {
   // A refused start gets another try.
   claim not @is_refused
 
+  _ = @record(job.item, state_after(outcome))
   @pool.finish()
   @is_refused = false
   @stop_waiting_for(job, now)
   @meter.record(job.started, now, if outcome is :succeeded { job.bytes } else { 0 })
   match outcome {
     :succeeded => @summary.succeeded += 1
-    :failed(how) => {
+    :failed(how) | :unknown(how) => {
       @summary.failed += 1
       log("failed: the job for {job.item.name} {how}")
     }
   }
+}
+
+table state_after(outcome: Outcome) -> State {
+  :succeeded  => :succeeded
+  :failed(_)  => :failed
+  :unknown(_) => :unfinished
+}
+
+// Returns false, and stops the launches, if there's a journal and it can't be written.
+fn Runner.record(edit self, item: Item, state: State) -> Bool {
+  edit journal = @journal else return true
+  journal.record(item.name, state) catch e {
+    @note_journal_failure(e)
+    return false
+  }
+
+  true
+}
+
+fn Runner.note_journal_failure(edit self, cause: io.Error) {
+  if not @summary.has_journal_failed {
+    log("warning: the journal can't be written: {cause.reason}")
+  }
+
+  @summary.has_journal_failed = true
+  @is_draining = true
 }
 
 fn Runner.note_slow_jobs(edit self, now: MonotonicTime) {
