@@ -11,6 +11,7 @@ import ./queue
 import ./records { Unreadable }
 import ./report { log }
 import ./runner { Summary, Tuning }
+import ./states { State }
 import ./trial { Percent }
 import ./tuner { Policy }
 
@@ -35,7 +36,11 @@ data Options {
   drift: Percent = 10,      // how far a trial's two baselines may differ in throughput
   max_queueing: Size = 50,  // try no larger pool while jobs queue for processors more than this
   journal: cli.File?,       // keep each file's state here, and launch only those that are waiting
+  retry_failed: Bool,       // also launch those that the journal has as failed
+  retry_unfinished: Bool,   // also launch those that it has as unfinished
 }
+  where journal is not none or not (retry_failed or retry_unfinished),
+    "a retry option needs --journal"
 
 Options is cli.Cli {
   list as "LIST"
@@ -83,6 +88,14 @@ fn Options.tuning(self, processors: Workers) -> Tuning {
   Tuning { policy, start, window: @window }
 }
 
+// The states whose photos a run launches.
+fn Options.due_states(self) -> List<State> {
+  var due: List<State> = [:waiting]
+  if @retry_failed { due.push(:failed) }
+  if @retry_unfinished { due.push(:unfinished) }
+  due
+}
+
 fn read_items(options: Options) -> List<queue.Item> {
   list = io.reader_or_stdin(options.list.path()).read_all()
   queue.parse(list, if options.null { 0 } else { '\n' })
@@ -111,7 +124,7 @@ fn main() -> u8 {
   }
 
   if options.journal is some(file) {
-    return resume(file.path(), items, recipe, tuning) catch e {
+    return resume(file.path(), items, options.due_states(), recipe, tuning) catch e {
       match e {
         io.Error(cause) => io.report(2, "rush: {cause}")
         Unreadable(problem) => io.report(2, "rush: {file} {problem.message}")
@@ -126,11 +139,17 @@ fn main() -> u8 {
   conclude(summary, summary.failed == 0 and summary.resume_at is none)
 }
 
-// Runs the items that are waiting. It only fails before it has launched or written anything.
-fn resume(path: Path, items: [queue.Item], recipe: Recipe, tuning: Tuning) -> u8 {
+// Runs the items that are due. It only fails before it has launched or written anything.
+fn resume(
+  path: Path,
+  items: [queue.Item],
+  due_states: [State],
+  recipe: Recipe,
+  tuning: Tuning,
+) -> u8 {
   opened = Journal.open(path)
   log(report.tally(opened.states, items))
-  due = opened.states.select(items, [:waiting])
+  due = opened.states.select(items, due_states)
 
   var lent: Journal? = opened
   summary = runner.run(due, recipe, tuning, edit lent)

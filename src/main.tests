@@ -932,3 +932,53 @@ test "no file is written but the journal" {
       == if has_journal { "j list" } else { "list" }
   })
 }
+
+// Lists p0, p1 and so on, and gives them these states in the journal j.
+fn write_journal(earlier: [State]) {
+  write_photos(earlier.size)
+  var bytes = copy records.heading.bytes
+  for number, state in earlier {
+    if state is not :waiting { bytes.extend(records.encode("p{number}", state)) }
+  }
+
+  write_file("j", bytes)
+}
+
+test "each retry option adds the photos that were in its state, once each and in the list's order" {
+  (options, launched) = each(
+    ("", "p2"),
+    ("--retry-failed ", "p1 p2 p4"),
+    ("--retry-unfinished ", "p0 p2"),
+    ("--retry-unfinished --retry-failed ", "p0 p1 p2 p4"),
+  )
+  with_tool(() => {
+    write_journal([:unfinished, :failed, :waiting, :succeeded, :failed])
+    Exec.register("prepare", Script { code: 1 }, ["p2"])
+    expect run_command("--journal j --max 1 {options}list prepare").exit_code == 1
+    expect Exec.calls.map(words => copy words[1]).join(" ") == launched
+  })
+}
+
+test "a retry that's refused leaves its photo's state as it was, even if the disk is then full" {
+  state = each(State.failed, State.unfinished)
+  with_tool(() => {
+    write_journal([state])
+    before = read_file("j")
+    refuse_once("p0")
+    leave_room(records.encode("p0", :unfinished).size)
+    command = "--journal j --retry-failed --retry-unfinished list prepare"
+    expect run_command(command).exit_code == 1 and launches().size == 1 and read_file("j") == before
+
+    leave_room(1000)
+    expect run_command(command).exit_code == 0 and saved_states() == "succeeded"
+  })
+}
+
+test "a retry option is refused without a journal" {
+  option = each("--retry-failed", "--retry-unfinished")
+  with_tool(() => {
+    result = run_command("{option} list prepare")
+    expect result.exit_code == 2 and result.stderr.contains("needs --journal")
+    expect launches().is_empty()
+  })
+}
