@@ -4,7 +4,8 @@ import io
 import ./records { Contents, Unreadable }
 import ./states { State, States }
 
-pub data InUse {}
+// A file that opens, but can't serve as the journal.
+pub data Unusable { name: Text, problem: LogLine }
 
 // A run's hold on a journal. The system releases it however the run ends.
 pub type Journal {
@@ -20,7 +21,10 @@ data Undo { name: Text, state: State, end: Size }
 
 // Creates the file if it's missing, and otherwise leaves it as it is until the first record.
 pub fn Journal.open(path: Path) -> Journal {
-  appender = io.open_appender(path, wait: 0s) catch io.Error { reason: :busy, .. } { fail InUse {} }
+  appender = io.open_appender(path, wait: 0s) catch io.Error { reason: :busy, .. } {
+    fail Unusable { name: path.display(), problem: "is in use by another run" }
+  }
+
   Contents { states, end } = read_contents(appender.file)
   Journal { appender, states, end }
 }
@@ -29,6 +33,12 @@ pub fn Journal.open(path: Path) -> Journal {
 pub fn read_states(path: Path) -> States { read_contents(io.open(path)).states }
 
 fn read_contents(file: io.File) -> Contents {
+  records.parse(read_bytes(file)) catch Unreadable(cause) {
+    fail Unusable { name: file.name, problem: cause.message }
+  }
+}
+
+fn read_bytes(file: io.File) -> List<u8> {
   kind = file.stat().kind
   if kind is not :file {
     fail file.error(if kind is :folder { :is_folder } else { :not_file })
@@ -41,8 +51,7 @@ fn read_contents(file: io.File) -> Contents {
 
   loop {
     // A run may take back a record meanwhile.
-    bytes = file.read_all() catch io.Error { reason: :changed, .. } { continue }
-    return records.parse(bytes)
+    return file.read_all() catch io.Error { reason: :changed, .. } { continue }
   }
 }
 

@@ -45,7 +45,7 @@ test "a record that was cut short is left alone, until the next one replaces it"
 
 test "a journal is in use for as long as a run has it open" {
   first = Journal.open("j")
-  expect Journal.open("./j") fails InUse {}
+  expect Journal.open("./j") fails Unusable { .. }
   _ = take first
   _ = Journal.open("j")
 }

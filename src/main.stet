@@ -1,14 +1,15 @@
 // rush [OPTION...] LIST PROGRAM [ARGUMENT...]
+// rush --journal FILE --show STATE LIST
 import children
 import cli
 import exec
 import io
+import system
 import unix
 import ./jobs { Recipe }
-import ./journal { InUse, Journal }
+import ./journal { Journal, Unusable }
 import ./pool { Workers }
 import ./queue
-import ./records { Unreadable }
 import ./report { log }
 import ./runner { Summary, Tuning }
 import ./states { State }
@@ -38,6 +39,7 @@ data Options {
   journal: cli.File?,       // keep each file's state here, and launch only those that are waiting
   retry_failed: Bool,       // also launch those that the journal has as failed
   retry_unfinished: Bool,   // also launch those that it has as unfinished
+  show: State?,             // run nothing, and print the files in LIST that have this state
 }
   where journal is not none or not (retry_failed or retry_unfinished),
     "a retry option needs --journal"
@@ -50,6 +52,7 @@ Options is cli.Cli {
   drift as "--drift PERCENT"
   max_queueing as "--max-queueing PERCENT"
   journal as "--journal FILE"
+  show as "--show STATE"
 }
 
 type Window = Duration where it > 0s, "has to be longer than 0s"
@@ -96,9 +99,13 @@ fn Options.due_states(self) -> List<State> {
   due
 }
 
+fn Options.separator(self) -> u8 {
+  if @null { 0 } else { '\n' }
+}
+
 fn read_items(options: Options) -> List<queue.Item> {
   list = io.reader_or_stdin(options.list.path()).read_all()
-  queue.parse(list, if options.null { 0 } else { '\n' })
+  queue.parse(list, options.separator())
 }
 
 fn main() -> u8 {
@@ -111,26 +118,46 @@ fn main() -> u8 {
   claim before Options.tuning(_, processors) { Process.cpu_count returned processors }
 
   options = cli.read<Options>("rush") catch e { return cli.report(e) }
-  tuning = options.tuning(Process.cpu_count()) catch e { return cli.report(e) }
+  (if options.show is some(state) { show(options, state) } else { run(options) }) catch e {
+    match e {
+      cli.Error(cause) => cli.report(cause)
+      io.Error(cause) => io.report(2, "rush: {cause}")
+      queue.NulInPath(bad) => io.report(2, "rush: line {bad.line} has a NUL. Is --null missing?")
+      Unusable(file) => io.report(2, "rush: {file.name} {file.problem}")
+    }
+  }
+}
+
+fn show(options: Options, state: State) -> u8 {
+  file = options.journal else fail cli.invalid("rush", "--show needs --journal")
+  if options.retry_failed or options.retry_unfinished or not options.command.texts().is_empty() {
+    fail cli.invalid("rush", "--show takes neither a retry option nor a PROGRAM")
+  }
+
+  items = read_items(options)
+  shown = journal.read_states(file.path()).select(items, [state])
+  io.with_stdout(
+    add => for item in shown {
+      add(system.raw_name_bytes(item.name))
+      add([options.separator()])
+    }
+  ) catch e {
+    return io.report(1, "rush: output was lost: {e}")
+  }
+
+  0
+}
+
+// It only fails before it has launched or recorded anything.
+fn run(options: Options) -> u8 {
+  tuning = options.tuning(Process.cpu_count())
   words = options.command.texts()
   program = words.first() else return cli.report(cli.invalid("rush", "PROGRAM is needed"))
   recipe = Recipe { program, arguments: words[1..] }
   recipe.check_exists() catch e { return io.report(2, "rush: can't run {program}: {e}") }
-  items = read_items(options) catch e {
-    return match e {
-      io.Error(cause) => io.report(2, "rush: {cause}")
-      queue.NulInPath(bad) => io.report(2, "rush: line {bad.line} has a NUL. Is --null missing?")
-    }
-  }
-
+  items = read_items(options)
   if options.journal is some(file) {
-    return resume(file.path(), items, options.due_states(), recipe, tuning) catch e {
-      match e {
-        io.Error(cause) => io.report(2, "rush: {cause}")
-        Unreadable(problem) => io.report(2, "rush: {file} {problem.message}")
-        InUse(_) => io.report(2, "rush: {file} is in use by another run")
-      }
-    }
+    return resume(Journal.open(file.path()), items, options.due_states(), recipe, tuning)
   }
 
   var no_journal: Journal? = none
@@ -139,15 +166,13 @@ fn main() -> u8 {
   conclude(summary, summary.failed == 0 and summary.resume_at is none)
 }
 
-// Runs the items that are due. It only fails before it has launched or written anything.
 fn resume(
-  path: Path,
+  take opened: Journal,
   items: [queue.Item],
   due_states: [State],
   recipe: Recipe,
   tuning: Tuning,
 ) -> u8 {
-  opened = Journal.open(path)
   log(report.tally(opened.states, items))
   due = opened.states.select(items, due_states)
 
