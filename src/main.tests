@@ -3,6 +3,7 @@ import exec { Script }
 import random
 import sim
 import system { FakeEnv }
+import tasks
 import time
 import server/scenarios {
   CommandResult, main_host, read_file, remove_file, run_command, start_command, wait, write_file,
@@ -1040,5 +1041,100 @@ test "--show is refused unless it has just a journal, a state and a list" {
     expect result.exit_code == 2 and result.stdout == "" and launches().is_empty()
     expect run_command("--journal j --show waiting list") == CommandResult { stdout: "a\nb\nc\n" }
     expect read_file("j") == "" and read_file("absent") is none
+  })
+}
+
+fn attempts_at(name: Str) -> Int { launches().count(launch => launch == "prepare {name}") }
+
+test "however runs end, only due photos are launched, and no state is made up" (seed: u64) {
+  var rng = random.new(seed)
+  count = 12
+  names = List.filled_by(count, number => "p{number}")
+  with_tool(() => {
+    write_journal(List.filled(count, State.waiting))
+    for _ in 0..4 {
+      // Each photo's job succeeds, fails or is always refused, for the whole of this run.
+      scripts = names.map(_ => Script {
+        code: rng.below(2),
+        runnable: rng.below(12) > 0,
+        steps: [:sleep(1ms * rng.below(40))],
+      })
+
+      for number, name in names { Exec.register("prepare", scripts[number], [name]) }
+      retried = ["failed", "unfinished"].filter(_ => rng.below(3) == 0)
+      options = retried.map(state => "--retry-{state} ").join("")
+      (most, is_short_of_room) = (1 + rng.below(4), rng.below(4) == 0)
+      leave_room(if is_short_of_room { rng.below(300) } else { 10_000 })
+      (states_before, attempts_before) = (saved_states(), names.map(name => attempts_at(name)))
+
+      process = start_command("--journal j --max {most} {options}list prepare")
+      wait(1ms * rng.below(300))
+      if process.exit_code() is none {
+        process.signal(if rng.below(3) == 0 { :term } else { :kill })
+      }
+
+      exit_code = process.wait_for_exit(1m)
+
+      states_after = saved_states()
+      (before, after) = (states_before.words().list(), states_after.words().list())
+      var newly_unfinished = 0
+      for number, script in scripts {
+        starts = if script.runnable {
+          attempts_at(names[number]) - attempts_before[number]
+        } else {
+          0
+        }
+
+        is_due = before[number] == "waiting" or retried.has(before[number])
+        expect starts <= if is_due { 1 } else { 0 }
+        if after[number] == "unfinished" and is_due {
+          if starts == 1 or before[number] != "unfinished" { newly_unfinished += 1 }
+        } else if starts == 1 {
+          expect after[number] == if script.code == 0 { "succeeded" } else { "failed" }
+        } else {
+          expect after[number] == before[number]
+        }
+      }
+
+      expect newly_unfinished <= if exit_code == 137 or is_short_of_room { most } else { 0 }
+      if exit_code is not some(137 | 143) {
+        expect exit_code == if after.all(state => state == "succeeded") { 0 } else { 1 }
+      }
+    }
+  })
+}
+
+test "a kill or a disk fault at any file operation launches no photo twice" {
+  with_tool(() => {
+    Exec.register("prepare", Script { code: 1 }, ["b"])
+    command = "--journal j --max 1 list prepare"
+
+    // The journal needn't survive a power cut.
+    first = simulate(except: [:power_loss], () => run_command(command))
+    expect run_command(command).exit_code == 1
+
+    saved = saved_states()
+    expect saved.count("unfinished") <= 1
+    for number, state in saved.words().list() {
+      name = ["a", "b", "c"][number]
+      expect attempts_at(name) <= 1
+      if state != "unfinished" {
+        // A fault may kill a job or change its exit code, and then it has really failed.
+        has_failed = name == "b"
+          or ["was killed", "exited with"].any(how => first.stderr.contains("for {name} {how}"))
+        expect attempts_at(name) == 1 and state == if has_failed { "failed" } else { "succeeded" }
+      }
+    }
+  })
+}
+
+test "runs that start at the same time launch each photo once between them" {
+  with_tool(() => {
+    results =
+      simulate(only: [], () => tasks.map_index(3, _ => run_command("--journal j list prepare")))
+    expect launches() == ["prepare a", "prepare b", "prepare c"]
+    for result in results {
+      expect result.exit_code == if result.stderr.contains("in use") { 2 } else { 0 }
+    }
   })
 }
