@@ -4,6 +4,10 @@ import io
 import ./records { Contents, Unreadable }
 import ./states { State, States }
 
+// If a run is killed as it starts a job, the new process holds the lock until it gets a processor.
+// On a crowded machine that takes milliseconds, which is time enough to repeat the command.
+const lock_wait = 200ms
+
 // A file that opens, but can't serve as the journal.
 pub data Unusable { name: Text, problem: LogLine }
 
@@ -21,7 +25,7 @@ data Undo { name: Text, state: State, end: Size }
 
 // Creates the file if it's missing, and otherwise leaves it as it is until the first record.
 pub fn Journal.open(path: Path) -> Journal {
-  appender = io.open_appender(path, wait: 0s) catch io.Error { reason: :busy, .. } {
+  appender = io.open_appender(path, wait: lock_wait) catch io.Error { reason: :busy, .. } {
     fail Unusable { name: path.display(), problem: "is in use by another run" }
   }
 

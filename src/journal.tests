@@ -1,4 +1,5 @@
 import system { FakeDisk }
+import tasks
 
 with Fs, Disk, FileInfo, FileControl = FakeDisk.new()
 
@@ -48,6 +49,17 @@ test "a journal is in use for as long as a run has it open" {
   expect Journal.open("./j") fails Unusable { .. }
   _ = take first
   _ = Journal.open("j")
+}
+
+test "a lock that outlives its run by a moment doesn't keep the next run out" {
+  var lingering: io.Lock? = io.lock("j")
+  _ = tasks.all(
+    () => {
+      _ = tasks.sleep(50ms)
+      lingering = none
+    },
+    () => { _ = Journal.open("j") },
+  )
 }
 
 test "a journal that has been removed can't be written" {
