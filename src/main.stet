@@ -173,16 +173,16 @@ fn resume(
   recipe: Recipe,
   tuning: Tuning,
 ) -> u8 {
-  log(report.tally(opened.states, items))
+  log(report.tally(opened.states.get_each(items)))
   due = opened.states.select(items, due_states)
 
   var lent: Journal? = opened
   summary = runner.run(due, recipe, tuning, edit lent)
   returned = lent else panic("a run gives its journal back")
   log_done(summary)
-  log(report.tally(returned.states, items))
-  is_complete = returned.states.count(items, :succeeded) == items.size
-  conclude(summary, is_complete and not summary.has_journal_failed)
+  listed = returned.states.get_each(items)
+  log(report.tally(listed))
+  conclude(summary, listed.all(state => state is :succeeded) and not summary.has_journal_failed)
 }
 
 fn log_done(summary: Summary) {

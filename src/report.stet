@@ -2,8 +2,7 @@
 import system
 import ./meter { Measurement, Throughput }
 import ./pool { Workers }
-import ./queue { Item }
-import ./states { State, States }
+import ./states { State }
 import ./trial { Flaw, Trial }
 import ./tuner { Tuner, Verdict }
 
@@ -48,9 +47,9 @@ pub fn verdict(decided: Verdict) -> LogLine {
   }
 }
 
-pub fn tally(known: States, items: [Item]) -> LogLine {
+pub fn tally(listed: [State]) -> LogLine {
   order: [State] = [:succeeded, :failed, :unfinished, :waiting]
-  counts = order.map(state => "{known.count(items, state)} {state.name}")
+  counts = order.map(state => "{listed.count(other => other == state)} {state.name}")
   system.unquoted_line("journal: {counts.join(", ")}")
 }
 

@@ -20,6 +20,4 @@ pub fn States.select(self, items: [Item], wanted: [State]) -> List<Item> {
   items.filter(item => wanted.has(@get(item.name)))
 }
 
-pub fn States.count(self, items: [Item], state: State) -> Size {
-  items.count(item => @get(item.name) == state)
-}
+pub fn States.get_each(self, items: [Item]) -> List<State> { items.map(item => @get(item.name)) }

@@ -6,5 +6,5 @@ test "a photo is waiting until it's given a state, and is known by its exact spe
   for name in ["c", "a", "unlisted"] { states.set(name, :failed) }
   states.set("a", :succeeded)
   expect states.select(items, [:failed, :waiting]).map(item => item.line) == [2, 4, 5]
-  expect State.all.map(state => states.count(items, state)) == [2, 1, 1, 0]
+  expect states.get_each(items) == [:succeeded, :waiting, :waiting, :failed]
 }
