@@ -109,12 +109,12 @@ fn read_items(options: Options) -> List<queue.Item> {
 }
 
 fn main() -> u8 {
-  // There's one run, of the whole list, tuned as the options say for this machine.
+  // There's one run, tuned as the options say for this machine. Only a journal keeps any of the
+  // list from it.
   claim runner.run.calls.size <= 1
-  claim before runner.run(items, _, tuning, _) {
-    queue.parse returned items and Options.tuning returned tuning
-  }
-
+  claim before runner.run(_, _, tuning, _) { Options.tuning returned tuning }
+  claim before runner.run(items, _, _, lent) { lent is not none or queue.parse returned items }
+  claim before resume(_, items, _, _, _) { queue.parse returned items }
   claim before Options.tuning(_, processors) { Process.cpu_count returned processors }
 
   options = cli.read<Options>("rush") catch e { return cli.report(e) }

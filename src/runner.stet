@@ -69,6 +69,8 @@ spec fn launches() -> Int {
   Jobs.launch.calls.count(call => call.result is not some(:refused(_)))
 }
 
+spec fn has_write_failed() -> Bool { Journal.record failed or Journal.take_back failed }
+
 pub fn run(
   take items: List<Item>,
   recipe: Recipe,
@@ -79,10 +81,12 @@ pub fn run(
   claim before Jobs.launch(_, item, _) { items.get(launches()) == item }
   claim result.resume_at == items.get(launches())?.line
 
-  // Only a signal or a job that can't start leaves any out, and only a second signal ends any.
+  // Only a signal, a job that can't start or a journal that can't be written leaves any out, and
+  // only a second signal ends any.
   claim result.resume_at is none
     or Runner.interrupt called
     or Jobs.launch returned :refused(_) | :uncertain
+    or has_write_failed()
   claim before Jobs.abort(_) { Runner.interrupt.calls.size >= 2 }
 
   // Only `tune` and `note_refusal` decide anything.
@@ -123,6 +127,7 @@ fn Runner.work(edit self, signals: sockets.SignalQueue) {
     or old @is_draining
     or Runner.interrupt called
     or Jobs.launch returned :refused(_) | :uncertain
+    or has_write_failed()
 
   // It waits for every job, unless the user has insisted.
   claim Jobs.abort never called
@@ -196,7 +201,9 @@ fn Runner.refill(edit self, signals: sockets.SignalQueue, now: MonotonicTime) {
     not old @is_refused and Jobs.launch never returned :refused(_)
   }
 
-  claim if Jobs.launch returned :refused(_) { @is_draining == (@pool.running == 0) }
+  claim if Jobs.launch returned :refused(_) {
+    @is_draining == (@pool.running == 0 or has_write_failed())
+  }
 
   // It doesn't give up a trial, or the run, without cause.
   claim before Runner.note_refusal(_, _, _, _) { last Jobs.launch returned :refused(_) }
@@ -204,6 +211,7 @@ fn Runner.refill(edit self, signals: sockets.SignalQueue, now: MonotonicTime) {
     or old @is_draining
     or Runner.interrupt called
     or Jobs.launch returned :refused(_) | :uncertain
+    or has_write_failed()
 
   // It checks for a signal before each launch, and only launches if there was none.
   claim before Jobs.launch(_, _, _) {
@@ -226,9 +234,10 @@ fn Runner.refill(edit self, signals: sockets.SignalQueue, now: MonotonicTime) {
     // The bound is the size on entry, since a refusal may abandon a trial.
     invariant @pool.running <= max(old @pool.running, (old @tuner).size())
     invariant if Jobs.launch returned :refused(_) {
-      @is_draining == (@pool.running == 0) and @is_refused != @is_draining
+      @is_draining == (@pool.running == 0 or has_write_failed())
+        and @is_refused == (@pool.running > 0)
     } else {
-      @is_refused == old @is_refused and @tuner == old @tuner
+      @is_refused == old @is_refused and @tuner == old @tuner and not has_write_failed()
     }
 
     // Filling a wide pool can take seconds.
@@ -259,6 +268,9 @@ fn Runner.refill(edit self, signals: sockets.SignalQueue, now: MonotonicTime) {
 
 fn Runner.note_refusal(edit self, item: Item, reason: LogLine, now: MonotonicTime) {
   proved require @pool.launched < @pool.total and not @is_draining
+
+  claim @is_draining == (@pool.running == 0 or has_write_failed())
+  claim @is_refused == (old @is_refused or @pool.running > 0)
 
   // No trial of a larger pool goes on, and a change of plan is logged and measured afresh.
   claim @tuner.size() <= @tuner.kept == old @tuner.kept
@@ -320,6 +332,9 @@ table state_after(outcome: Outcome) -> State {
 
 // Returns false, and stops the launches, if there's a journal and it can't be written.
 fn Runner.record(edit self, item: Item, state: State) -> Bool {
+  claim result == not has_write_failed()
+  claim @is_draining == (old @is_draining or not result)
+
   edit journal = @journal else return true
   journal.record(item.name, state) catch e {
     @note_journal_failure(e)
