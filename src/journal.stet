@@ -59,8 +59,14 @@ fn read_bytes(file: io.File) -> List<u8> {
   }
 }
 
-// If it fails, the photo keeps its state.
 pub fn Journal.record(edit self, name: Str, state: State) {
+  // A state changes only once its record has been written, and no other photo's does.
+  claim before io.Appender.add(_, bytes) { bytes.ends_with(records.encode(name, state)) }
+  claim succeeds == (io.Appender.add returned _)
+  claim every other: Text {
+    @states.get(other) == if succeeds and other == name { state } else { (old @states).get(other) }
+  }
+
   if @appender.size > @end { @appender.cut_to(@end) }
   record = records.encode(name, state)
   @appender.add(if @end == 0 { concat([records.heading, record]) } else { record })

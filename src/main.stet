@@ -23,6 +23,18 @@ claim never uses jobs.Jobs.abort except [runner.run]
 claim never uses Exec.signal except [jobs.Jobs.abort, children.Children.wait, children.Children.add]
 claim never uses children.Children.set_time_limit
 
+// Jobs aside, only the journal is written, and the runner's claims cover every write to that.
+claim never uses files except [
+  files.read,
+  exec.start,
+  Journal.open,
+  Journal.record,
+  Journal.take_back,
+]
+
+claim never uses Journal.record except [runner.Runner.record]
+claim never uses Journal.take_back except [runner.Runner.note_refusal]
+
 // Runs PROGRAM once for each file in LIST, with the file's path as its last argument, and finds by
 // experiment how many to run at once.
 data Options {
@@ -93,6 +105,9 @@ fn Options.tuning(self, processors: Workers) -> Tuning {
 
 // The states whose photos a run launches.
 fn Options.due_states(self) -> List<State> {
+  claim result.has(:waiting) and not result.has(:succeeded)
+  claim result.has(:failed) == @retry_failed and result.has(:unfinished) == @retry_unfinished
+
   var due: List<State> = [:waiting]
   if @retry_failed { due.push(:failed) }
   if @retry_unfinished { due.push(:unfinished) }
@@ -129,6 +144,9 @@ fn main() -> u8 {
 }
 
 fn show(options: Options, state: State) -> u8 {
+  claim never uses programs
+  claim never uses files except [files.read]
+
   file = options.journal else fail cli.invalid("rush", "--show needs --journal")
   if options.retry_failed or options.retry_unfinished or not options.command.texts().is_empty() {
     fail cli.invalid("rush", "--show takes neither a retry option nor a PROGRAM")
@@ -150,6 +168,24 @@ fn show(options: Options, state: State) -> u8 {
 
 // It only fails before it has launched or recorded anything.
 fn run(options: Options) -> u8 {
+  // No photo that may have run is launched again, unless the user asked to retry its state.
+  claim before runner.run(items, _, _, lent) {
+    if lent is some(opened) {
+      every item in items {
+        match opened.states.get(item.name) {
+          :waiting => true
+          :succeeded => false
+          :failed => options.retry_failed
+          :unfinished => options.retry_unfinished
+        }
+      }
+    } else {
+      options.journal is none
+    }
+  }
+
+  claim if options.journal is none { Journal.open never called }
+
   tuning = options.tuning(Process.cpu_count())
   words = options.command.texts()
   program = words.first() else return cli.report(cli.invalid("rush", "PROGRAM is needed"))
@@ -173,6 +209,13 @@ fn resume(
   recipe: Recipe,
   tuning: Tuning,
 ) -> u8 {
+  // The runner gets the journal, and just the items that were due when it was opened, in order.
+  claim before runner.run(given, _, _, lent) {
+    lent is some(held)
+      and identical(held.states, old opened.states)
+      and given == items.filter(item => due_states.has(held.states.get(item.name)))
+  }
+
   log(report.tally(opened.states.get_each(items)))
   due = opened.states.select(items, due_states)
 

@@ -71,6 +71,10 @@ spec fn launches() -> Int {
 
 spec fn has_write_failed() -> Bool { Journal.record failed or Journal.take_back failed }
 
+spec fn is_recorded(item: Item) -> Bool {
+  last Journal.record(_, name, state) returned _ and name == item.name and state is :unfinished
+}
+
 pub fn run(
   take items: List<Item>,
   recipe: Recipe,
@@ -88,6 +92,13 @@ pub fn run(
     or Jobs.launch returned :refused(_) | :uncertain
     or has_write_failed()
   claim before Jobs.abort(_) { Runner.interrupt.calls.size >= 2 }
+
+  // Each launch is recorded first, and none follows a write that failed.
+  claim before Jobs.launch(_, item, _) { old journal is none or is_recorded(item) }
+  claim before Jobs.launch(_, _, _) { not has_write_failed() }
+
+  // Only a launch, a refusal and a job's end change the journal.
+  claim never uses Runner.record except [Runner.refill, Runner.finish]
 
   // Only `tune` and `note_refusal` decide anything.
   claim never uses Tuner.observe except [Runner.tune]
@@ -129,6 +140,9 @@ fn Runner.work(edit self, signals: sockets.SignalQueue) {
     or Jobs.launch returned :refused(_) | :uncertain
     or has_write_failed()
 
+  claim before Jobs.launch(_, item, _) { old @journal is none or is_recorded(item) }
+  claim before Jobs.launch(_, _, _) { not has_write_failed() }
+
   // It waits for every job, unless the user has insisted.
   claim Jobs.abort never called
   claim @must_abort or @pool.running == 0
@@ -136,8 +150,8 @@ fn Runner.work(edit self, signals: sockets.SignalQueue) {
 
   // The count of running jobs goes down only for a job that was reported to have ended.
   claim @pool.running == old @pool.running + launches() - Runner.finish.calls.size
-  claim before Runner.finish(_, job, _, _) {
-    last Jobs.next_ended returned some((ended, _)) and ended == job
+  claim before Runner.finish(_, job, outcome, _) {
+    last Jobs.next_ended returned some((ended, how)) and ended == job and how == outcome
   }
 
   // It only stops for a signal that it has received.
@@ -150,6 +164,9 @@ fn Runner.work(edit self, signals: sockets.SignalQueue) {
   while not @must_abort {
     invariant @pool.launched == old @pool.launched + launches()
     invariant @pool.running == old @pool.running + launches() - Runner.finish.calls.size
+
+    invariant @is_draining or not has_write_failed()
+    invariant (@journal is none) == (old @journal is none)
 
     // Each step toward an abort takes a signal of its own.
     invariant @stop_requests() <= (old self).stop_requests() + Runner.interrupt.calls.size
@@ -167,7 +184,7 @@ fn Runner.work(edit self, signals: sockets.SignalQueue) {
     @sample_if_due()
     received = @wait(signals)
     now = Clock.monotonic()
-    while @jobs.next_ended() is some((job, outcome)) { @finish(job, outcome, now) }
+    @finish_ended(now)
     @note_slow_jobs(now)
 
     // Jobs that end or are slow bring no abort nearer.
@@ -212,6 +229,13 @@ fn Runner.refill(edit self, signals: sockets.SignalQueue, now: MonotonicTime) {
     or Runner.interrupt called
     or Jobs.launch returned :refused(_) | :uncertain
     or has_write_failed()
+
+  // A photo is recorded as unfinished before it's launched, and as nothing else.
+  claim before Jobs.launch(_, item, _) { old @journal is none or is_recorded(item) }
+  claim before Jobs.launch(_, _, _) { not has_write_failed() }
+  claim before Runner.record(_, _, state) { state is :unfinished }
+  claim if old @is_draining or has_write_failed() { @is_draining }
+  claim (@journal is none) == (old @journal is none)
 
   // It checks for a signal before each launch, and only launches if there was none.
   claim before Jobs.launch(_, _, _) {
@@ -272,6 +296,10 @@ fn Runner.note_refusal(edit self, item: Item, reason: LogLine, now: MonotonicTim
   claim @is_draining == (@pool.running == 0 or has_write_failed())
   claim @is_refused == (old @is_refused or @pool.running > 0)
 
+  // The record of the launch is taken back.
+  claim Journal.take_back.calls.size == if old @journal is none { 0 } else { 1 }
+  claim (@journal is none) == (old @journal is none)
+
   // No trial of a larger pool goes on, and a change of plan is logged and measured afresh.
   claim @tuner.size() <= @tuner.kept == old @tuner.kept
   claim @tuner == old @tuner
@@ -298,6 +326,21 @@ fn Runner.note_refusal(edit self, item: Item, reason: LogLine, now: MonotonicTim
   }
 }
 
+fn Runner.finish_ended(edit self, now: MonotonicTime) {
+  claim @pool.running == old @pool.running - Runner.finish.calls.size
+  claim @is_draining == (old @is_draining or has_write_failed())
+  claim (@journal is none) == (old @journal is none)
+  claim before Runner.finish(_, job, outcome, _) {
+    last Jobs.next_ended returned some((ended, how)) and ended == job and how == outcome
+  }
+
+  while @jobs.next_ended() is some((job, outcome)) {
+    invariant @is_draining == (old @is_draining or has_write_failed())
+
+    @finish(job, outcome, now)
+  }
+}
+
 fn Runner.finish(edit self, job: Job, outcome: Outcome, now: MonotonicTime) {
   // The meter hears of each job once, with its whole time, and its bytes only if it succeeded.
   claim Meter.record.calls.size == 1
@@ -306,6 +349,18 @@ fn Runner.finish(edit self, job: Job, outcome: Outcome, now: MonotonicTime) {
       and ended == now
       and bytes == if outcome is :succeeded { job.bytes } else { 0 }
   }
+
+  // The journal hears of it too, and is told that it succeeded or failed only if it did.
+  claim Runner.record.calls.size == 1
+  claim before Runner.record(_, item, state) {
+    item == job.item
+      and (state is :succeeded) == (outcome is :succeeded)
+      and (state is :failed) == (outcome is :failed(_))
+      and state is not :waiting
+  }
+
+  claim (@journal is none) == (old @journal is none)
+  claim @is_draining == (old @is_draining or has_write_failed())
 
   // A refused start gets another try.
   claim not @is_refused
@@ -332,6 +387,12 @@ table state_after(outcome: Outcome) -> State {
 
 // Returns false, and stops the launches, if there's a journal and it can't be written.
 fn Runner.record(edit self, item: Item, state: State) -> Bool {
+  claim before Journal.record(_, name, written) { name == item.name and written == state }
+  claim if result and old @journal is not none {
+    last Journal.record(_, name, written) returned _ and name == item.name and written == state
+  }
+
+  claim (@journal is none) == (old @journal is none)
   claim result == not has_write_failed()
   claim @is_draining == (old @is_draining or not result)
 
