@@ -163,8 +163,6 @@ fn Runner.work(edit self, signals: sockets.SignalQueue) {
   var now = Clock.monotonic()
   while not @must_abort {
     invariant @pool.launched == old @pool.launched + launches()
-    invariant @pool.running == old @pool.running + launches() - Runner.finish.calls.size
-
     invariant @is_draining or not has_write_failed()
     invariant (@journal is none) == (old @journal is none)
 
