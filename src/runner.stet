@@ -99,6 +99,7 @@ pub fn run(
 
   // Only a launch, a refusal and a job's end change the journal.
   claim never uses Runner.record except [Runner.refill, Runner.finish]
+  claim never uses Runner.finish except [Runner.finish_ended]
 
   // Only `tune` and `note_refusal` decide anything.
   claim never uses Tuner.observe except [Runner.tune]
