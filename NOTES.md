@@ -43,3 +43,4 @@ None.
 - A journal that's moved, removed or changed by something else during a run counts as one that can't be written.
 - After a failed write, rush still tries to record how the running jobs end. A photo stays unfinished if its end can't be recorded, or if its start was refused and the disk won't let its record be removed, which takes no space.
 - `--show` accepts the tuning options, and ignores them. It exits 2 if the list is refused, and doesn't exit 0 if its output is lost.
+- A run waits up to 200 ms for a journal that's in use before it's refused, since a killed run's lock can linger for a moment.
