@@ -1,7 +1,7 @@
 # Notes
 
 ## Open questions
-None.
+- **May a cap go below `--min`?** The ticket that added SIGUSR1 caps the pool at half its size, "and never at less than one worker", and doesn't mention `--min`. Rule 1 and SPEC.md keep the pool within my bounds. So for now the cap stops at `--min`: with `--min 3` and 4 kept, it's 3 and not 2, and is logged as 3.
 
 ## Rules that must always hold
 1. I never have more jobs running than my maximum, and while photos are waiting the pool is refilled to at least my minimum, unless a start has been refused.
@@ -9,12 +9,14 @@ None.
 3. Each photo that's due is launched once in a run: none twice, and none left out. Without a journal, all are due. With one, those that are waiting are, and those in a state that I asked to retry. Every due photo before the line to resume from was started exactly once, unless its path is too long or its start broke off, and none from that line on was started.
 4. A trial changes nothing if the baselines on either side of it disagree too much.
 5. The pool that's kept is the smallest one near the best throughput that was observed.
-6. The pool goes back to its earlier size after every trial, before anything is decided.
+6. The pool goes back to its earlier size after every trial, before anything is decided, unless I drop the trial by capping the pool.
 7. Every decision is in the log.
 8. A slowdown that hits every size alike doesn't make an old result look better than a new one.
 9. Whenever and however rush is stopped or killed, runs that share a journal never launch a photo again unless I ask to retry its state.
 10. A photo shows as succeeded only if its job did, and a kill leaves at most `--max` more photos unfinished.
 11. Rush writes no file but the journal, and without `--journal` it writes none and skips nothing.
+12. While a cap is on, no launch takes the number of running jobs above it.
+13. After the first launch, neither SIGUSR1 nor SIGUSR2 stops the run, counts toward an abort or changes the exit code.
 
 ## Other rules
 - The whole list is read before anything runs. Empty lines are skipped, and so is a path that's spelled exactly like an earlier one.
@@ -35,7 +37,9 @@ None.
 - A trial that takes ten times as long as its baseline is abandoned, so that stuck jobs can't keep the pool at a trial's smaller size. That includes its wait to begin.
 - The record is dropped when an accepted trial's baseline differs from it by more than `--drift`. Otherwise every older result is multiplied by that baseline over the record for the baseline's size. Each new throughput is then averaged with the one on record for its size.
 - A result isn't scaled if that record is 0, or the product would overflow. Either takes `--tolerance 100`, with which the results decide nothing.
-- A second signal is ignored if it's SIGHUP, or comes within half a second of the first. Aborted jobs get SIGTERM, and SIGKILL three seconds later.
+- A second signal to stop is ignored if it's SIGHUP, or comes within half a second of the first. Aborted jobs get SIGTERM, and SIGKILL three seconds later.
+- A cap is on from when it's logged. It begins a new baseline even if the size stays the same, and the next trial's step and direction are chosen as at the start of a run.
+- A cap counts as a bound in the log, so a pool that's capped at `--min` holds "as the bounds allow no other size".
 - The closing `journal:` line comes between `done:` and `not launched:`.
 - A journal has to be a regular file, or a link to one. It's opened after the options, the program and the list have been accepted, so a run that's refused for those doesn't create it.
 - Nothing is written to a journal until the first launch. So a disk that's already full gives the warning and exit 1, unless FILE can't even be created.
