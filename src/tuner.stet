@@ -36,6 +36,8 @@ pub type Tuner {
   pub readonly policy: Policy,
   pub readonly kept: Workers,
   pub readonly phase: Phase = :baseline,
+  // A lower maximum that the user has set for now.
+  pub readonly cap: Workers? = none,
   curve: Curve,
   // Which way to try next. With none, the scheduler's readings decide.
   direction: Direction? = none,
@@ -71,6 +73,18 @@ pub fn Tuner.size(self) -> Workers {
 
   if @phase is :trying(size, _) { size } else { @kept }
 }
+
+// The largest size that it may keep or try.
+fn Tuner.ceiling(self) -> Workers { @cap else @policy.max }
+
+// Caps the pool at half the size that's kept, or at the user's minimum, and starts afresh there.
+pub fn Tuner.halve(edit self) {
+  cap = max(@kept / 2, @policy.min)
+  self = Tuner { ..Tuner(@policy, cap), cap }
+}
+
+// Returns false if there was no cap.
+pub fn Tuner.lift_cap(edit self) -> Bool { @cap.take() is not none }
 
 // Takes a measurement at the current size. There's a verdict if that completes a trial.
 pub fn Tuner.observe(edit self, measured: Measurement) -> Verdict? {
@@ -242,16 +256,16 @@ fn Tuner.plan(self, baseline: Measurement) -> Phase {
   // Once the processors are this crowded, more workers only gain what the machine's other work
   // loses.
   is_crowded = baseline.waits is some(waits) and waits.queueing > @policy.max_queueing
-  can_grow = @kept < @policy.max and not is_crowded
+  can_grow = @kept < @ceiling() and not is_crowded
   can_shrink = @kept > @policy.min
   direction = @direction else suggested_by(baseline.waits)
   step = max(1, @kept / step_divisors[@misses])
   if can_grow and (direction is :larger or not can_shrink) {
-    :trying(min(@kept + step, @policy.max), baseline)
+    :trying(min(@kept + step, @ceiling()), baseline)
   } else if can_shrink {
     :trying(max(@kept - step, @policy.min), baseline)
   } else {
-    :holding(if @kept < @policy.max { :queueing } else { :bounds })
+    :holding(if @kept < @ceiling() { :queueing } else { :bounds })
   }
 }
 

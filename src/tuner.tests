@@ -166,3 +166,57 @@ test "a change is judged before the record is scaled, and a trial is averaged in
   for throughput in [8000, baseline] { _ = tuner.observe(measured(throughput)) }
   expect tuner.curve.at(4) == baseline and tuner.curve.at(5) == at_five
 }
+
+test "a cap is half the size that's kept, rounded down, and no less than the minimum" {
+  (least, kept, cap) = each((1, 8, 4), (1, 7, 3), (1, 2, 1), (1, 1, 1), (3, 8, 4), (3, 5, 3))
+  var tuner = Tuner(Policy { ..usual, min: least }, kept)
+  tuner.halve()
+  expect tuner.cap == cap and tuner.size() == cap
+}
+
+test "a cap drops the trial and the older results, at any point in the cycle" {
+  var tuner = Tuner(usual, 8), fresh = Tuner(Policy { ..usual, max: 4 }, 4)
+  run_on_machine(edit tuner, 8, each(0..8))
+  tuner.halve()
+
+  // From here on it decides just as a new run would, with the cap as its maximum.
+  knee = each(2, 4, 20)
+  for _ in 0..30 {
+    expect tuner.size() == fresh.size()
+    latest = measured(throughput_at(tuner.size(), knee))
+    expect tuner.observe(latest) == fresh.observe(latest)
+  }
+}
+
+test "a further cap is half the size that's kept by then, and not half the last cap" {
+  var tuner = Tuner(usual, 32)
+  tuner.halve()
+  run_on_machine(edit tuner, 6)
+  tuner.halve()
+  expect tuner.cap == 3
+}
+
+test "a pool that has shrunk under a cap grows back as far as the cap, and further once it's lifted" {
+  var tuner = Tuner(usual, 22)
+  tuner.halve()
+  run_on_machine(edit tuner, 3)
+  expect tuner.kept == 3
+  for _ in 0..60 {
+    run_on_machine(edit tuner, 16, 1)
+    expect tuner.size() <= 11
+  }
+
+  expect tuner.kept == 11
+  capped = copy tuner
+  expect tuner.lift_cap() and tuner == Tuner { ..capped, cap: none }
+  expect not tuner.lift_cap()
+  run_on_machine(edit tuner, 16)
+  expect tuner.kept == 16
+}
+
+test "a cap at the minimum holds the pool as a bound does, and not as crowding does" {
+  var tuner = Tuner(usual, 2)
+  tuner.halve()
+  _ = tuner.observe(measured(1000))
+  expect tuner.phase == :holding(:bounds)
+}
