@@ -29,6 +29,8 @@ pub fn plan(state: Tuner) -> LogLine {
   }
 }
 
+pub fn cap(size: Workers) -> LogLine { "cap: {workers(size)}" }
+
 pub fn verdict(decided: Verdict) -> LogLine {
   match decided {
     :discarded(judged, flaw) => "discard: the trial of {workers(judged.size)}, as {explain(flaw)}"

@@ -119,7 +119,7 @@ pub fn run(
   }
 
   log(report.plan(runner.tuner))
-  sockets.receive_signals([:int, :term, :hup], signals => {
+  sockets.receive_signals([:int, :term, :hup, :usr1, :usr2], signals => {
     runner.work(signals)
     if runner.must_abort { runner.abort() }
   })
@@ -172,8 +172,8 @@ fn Runner.work(edit self, signals: sockets.SignalQueue) {
 
     @refill(signals, now)
     if @pool.running == 0 {
-      // A signal may have come during a refused start, and there's no wait left to read it.
-      if signals.next(wait: 0s) is some(signal) { @interrupt(signal, Clock.monotonic()) }
+      // Signals may have come during a refused start, and there's no wait left to read them.
+      while signals.next(wait: 0s) is some(signal) { @handle_signal(signal, Clock.monotonic()) }
 
       // A refill only leaves the pool empty if there's nothing more to launch.
       prove @is_draining or @pool.launched == @items.size
@@ -188,7 +188,7 @@ fn Runner.work(edit self, signals: sockets.SignalQueue) {
 
     // Jobs that end or are slow bring no abort nearer.
     prove @stop_requests() <= (old self).stop_requests() + Runner.interrupt.calls.size
-    if received is some(signal) { @interrupt(signal, now) }
+    if received is some(signal) { @handle_signal(signal, now) }
     if @pool.has_waiting() and not @is_draining { @tune(now) }
   }
 }
@@ -265,7 +265,7 @@ fn Runner.refill(edit self, signals: sockets.SignalQueue, now: MonotonicTime) {
 
     // Filling a wide pool can take seconds.
     if signals.next(wait: 0s) is some(signal) {
-      @interrupt(signal, Clock.monotonic())
+      @handle_signal(signal, Clock.monotonic())
       continue
     }
 
@@ -499,6 +499,21 @@ fn Runner.sample_if_due(edit self) {
   ended = Clock.monotonic()
   @last_sample = began
   @sample_pause_ends = ended + max(min_sample_pause, (ended - began) * sample_pause_factor)
+}
+
+fn Runner.handle_signal(edit self, signal: unix.SignalKind, now: MonotonicTime) {
+  is_launching = @pool.has_waiting() and not @is_draining
+  match signal {
+    :usr1 => if is_launching { @cap_pool(now) }
+    :usr2 => if is_launching and @tuner.lift_cap() { log("cap: lifted") }
+    else => @interrupt(signal, now)
+  }
+}
+
+fn Runner.cap_pool(edit self, now: MonotonicTime) {
+  @tuner.halve()
+  log(report.cap(@tuner.kept))
+  @begin_phase(now)
 }
 
 fn Runner.interrupt(edit self, signal: unix.SignalKind, now: MonotonicTime) {
