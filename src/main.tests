@@ -1378,3 +1378,19 @@ test "through any caps, the pool follows the log, and no launch takes it above o
     expect launches() == List.filled_by(count, number => "prepare p{number}")
   })
 }
+
+test "a cap that leaves the size alone waits for the jobs from when it last changed, and no others" {
+  // The pool shrinks to 3 at the first signal. p0 began before that, and p4 after it.
+  (lingering, rate) = each(("p0", "3.00 kB/s"), ("p4", "2.00 kB/s"))
+  sim.set_max_delay(0ms)
+  with_tool(() => {
+    write_photos(70)
+    Exec.register("prepare", Script { steps: [:sleep(15s)] }, [lingering])
+    process = start_command("--min 3 --start 4 --window 4s list prepare")
+    send(process, [:usr1, :usr1], 700ms)
+    expect process.wait_for_exit(1m) == 0
+    log = without_times(process.stderr())
+    expect log[3..5] == ["cap: 3 workers", "baseline: 3 workers"]
+    expect log[5].starts_with("measured: 3 workers, {rate}")
+  })
+}

@@ -92,6 +92,11 @@ fn Window.progress_of(self, job: Unfinished, now: MonotonicTime) -> i128 {
 
 pub fn Meter.is_settling(self) -> Bool { @stage is :settling(_, _) }
 
+// The holdovers that it's still waiting for.
+pub fn Meter.holdovers(self) -> Set<Int> {
+  if @stage is :settling(_, holdovers) { holdovers } else { Set() }
+}
+
 // Halfway through the window's least length, once it has opened.
 pub fn Meter.midpoint(self) -> MonotonicTime? {
   :open(window) = @stage else return none

@@ -304,7 +304,7 @@ fn Runner.note_refusal(edit self, item: Item, reason: LogLine, now: MonotonicTim
   claim @tuner == old @tuner
     or any report.plan(worded) returned line { worded == @tuner and log(line) called }
   claim if @tuner != old @tuner {
-    @has_new_phase(old @meter.size, now)
+    @has_new_phase(old @meter, now)
   } else {
     @phase_began == old @phase_began and @meter == old @meter
   }
@@ -433,7 +433,7 @@ fn Runner.tune(edit self, now: MonotonicTime) {
   // Each phase is timed from its own start, and has a new meter that knows of the running jobs.
   claim before Tuner.abandon_if_overdue(_, elapsed) { elapsed == now - old @phase_began }
   claim if Tuner.observe called or Tuner.abandon_if_overdue returned some(_) {
-    @has_new_phase(old @meter.size, now)
+    @has_new_phase(old @meter, now)
   } else {
     @phase_began == old @phase_began and @meter == old @meter
   }
@@ -463,16 +463,16 @@ fn Runner.tune(edit self, now: MonotonicTime) {
 fn Runner.begin_phase(edit self, now: MonotonicTime) {
   log(report.plan(@tuner))
 
-  // If the size is the same, the last measurement has already waited for its holdovers.
-  holdovers = if @tuner.size() != @meter.size { @jobs.lines_not_slow() } else { Set<Int>() }
+  // If the size is the same, there are only holdovers if a cap has cut short the wait for them.
+  holdovers = if @tuner.size() != @meter.size { @jobs.lines_not_slow() } else { @meter.holdovers() }
   @meter = Meter(@tuner.size(), @pool.running, @window, holdovers)
   @phase_began = now
 }
 
-spec fn Runner.has_new_phase(self, earlier_size: Int, now: MonotonicTime) -> Bool {
+spec fn Runner.has_new_phase(self, earlier: Meter, now: MonotonicTime) -> Bool {
   @phase_began == now
-    and if @tuner.size() == earlier_size {
-      @meter == Meter(@tuner.size(), @pool.running, @window)
+    and if @tuner.size() == earlier.size {
+      @meter == Meter(@tuner.size(), @pool.running, @window, earlier.holdovers())
     } else {
       @meter == Meter(@tuner.size(), @pool.running, @window, @jobs.lines_not_slow())
     }
