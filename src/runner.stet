@@ -118,6 +118,10 @@ pub fn run(
     sampler: Sampler(),
   }
 
+  // This queue is never read or released. Without it, one of these that came after the last job
+  // would end rush, at any time up to its exit.
+  _ = Signals.open_queue([:usr1, :usr2]) else panic("they can be caught, and this is main's task")
+
   log(report.plan(runner.tuner))
   sockets.receive_signals([:int, :term, :hup, :usr1, :usr2], signals => {
     runner.work(signals)
