@@ -63,6 +63,8 @@ type Runner {
   claim @pool.total == @items.size
   // A refused item only waits while there's a job to wait for.
   claim if @is_refused { @pool.running > 0 }
+  // Rush never ends by SIGUSR1 or SIGUSR2.
+  claim @summary.signal is not some(:usr1 | :usr2)
 
 // A refused start isn't a launch.
 spec fn launches() -> Int {
@@ -92,6 +94,7 @@ pub fn run(
     or Jobs.launch returned :refused(_) | :uncertain
     or has_write_failed()
   claim before Jobs.abort(_) { Runner.interrupt.calls.size >= 2 }
+  claim result.signal is not some(:usr1 | :usr2)
 
   // Each launch is recorded first, and none follows a write that failed.
   claim before Jobs.launch(_, item, _) { old journal is none or is_recorded(item) }
@@ -101,10 +104,12 @@ pub fn run(
   claim never uses Runner.record except [Runner.refill, Runner.finish]
   claim never uses Runner.finish except [Runner.finish_ended]
 
-  // Only `tune` and `note_refusal` decide anything.
+  // Only `tune`, `note_refusal` and `handle_signal` decide anything.
   claim never uses Tuner.observe except [Runner.tune]
   claim never uses Tuner.abandon_if_overdue except [Runner.tune]
   claim never uses Tuner.abandon_if_larger except [Runner.note_refusal]
+  claim never uses Tuner.halve except [Runner.handle_signal]
+  claim never uses Tuner.lift_cap except [Runner.handle_signal]
 
   var runner = Runner {
     pool: Pool(tuning.policy.max, items.size),
@@ -159,8 +164,12 @@ fn Runner.work(edit self, signals: sockets.SignalQueue) {
     last Jobs.next_ended returned some((ended, how)) and ended == job and how == outcome
   }
 
-  // It only stops for a signal that it has received.
+  // It only stops, or changes the cap, for a signal that it has received.
   claim before Runner.interrupt(_, signal, _) {
+    last sockets.SignalQueue.next returned some(signal)
+  }
+
+  claim before Runner.handle_signal(_, signal, _) {
     last sockets.SignalQueue.next returned some(signal)
   }
 
@@ -177,7 +186,7 @@ fn Runner.work(edit self, signals: sockets.SignalQueue) {
     @refill(signals, now)
     if @pool.running == 0 {
       // Signals may have come during a refused start, and there's no wait left to read them.
-      while signals.next(wait: 0s) is some(signal) { @handle_signal(signal, Clock.monotonic()) }
+      @handle_unread(signals)
 
       // A refill only leaves the pool empty if there's nothing more to launch.
       prove @is_draining or @pool.launched == @items.size
@@ -193,7 +202,7 @@ fn Runner.work(edit self, signals: sockets.SignalQueue) {
     // Jobs that end or are slow bring no abort nearer.
     prove @stop_requests() <= (old self).stop_requests() + Runner.interrupt.calls.size
     if received is some(signal) { @handle_signal(signal, now) }
-    if @pool.has_waiting() and not @is_draining { @tune(now) }
+    if @has_more_to_launch() { @tune(now) }
   }
 }
 
@@ -215,6 +224,11 @@ fn Runner.refill(edit self, signals: sockets.SignalQueue, now: MonotonicTime) {
   // A pool that's too large isn't added to, and nor is one that's stopping.
   claim @pool.running <= max(old @pool.running, (old @tuner).size())
   claim if old @is_draining { Jobs.launch never called }
+
+  // No launch takes the count above the size or the cap of that moment.
+  claim before Jobs.launch(_, _, _) {
+    last Runner.record(runner, _, _) returned true and runner.is_within_size_and_cap()
+  }
 
   // A refused start isn't tried again until a job has ended, and only stops the run if none can.
   claim before Jobs.launch(_, _, _) {
@@ -258,13 +272,15 @@ fn Runner.refill(edit self, signals: sockets.SignalQueue, now: MonotonicTime) {
   claim before Jobs.launch(_, item, _) { (old @items).get(old @pool.launched + launches()) == item }
 
   while not @is_draining and not @is_refused {
-    // The bound is the size on entry, since a refusal may abandon a trial.
+    // The bound is the size on entry, since a refusal may abandon a trial, and a cap may lower it.
     invariant @pool.running <= max(old @pool.running, (old @tuner).size())
     invariant if Jobs.launch returned :refused(_) {
       @is_draining == (@pool.running == 0 or has_write_failed())
         and @is_refused == (@pool.running > 0)
     } else {
-      @is_refused == old @is_refused and @tuner == old @tuner and not has_write_failed()
+      @is_refused == old @is_refused
+        and @tuner.size() <= (old @tuner).size()
+        and not has_write_failed()
     }
 
     // Filling a wide pool can take seconds.
@@ -293,6 +309,11 @@ fn Runner.refill(edit self, signals: sockets.SignalQueue, now: MonotonicTime) {
   }
 }
 
+spec fn Runner.is_within_size_and_cap(self) -> Bool {
+  @pool.running <= @tuner.size()
+    and if @tuner.cap is some(cap) { @pool.running <= cap } else { true }
+}
+
 fn Runner.note_refusal(edit self, item: Item, reason: LogLine, now: MonotonicTime) {
   proved require @pool.launched < @pool.total and not @is_draining
 
@@ -304,7 +325,7 @@ fn Runner.note_refusal(edit self, item: Item, reason: LogLine, now: MonotonicTim
   claim (@journal is none) == (old @journal is none)
 
   // No trial of a larger pool goes on, and a change of plan is logged and measured afresh.
-  claim @tuner.size() <= @tuner.kept == old @tuner.kept
+  claim @tuner.size() <= @tuner.kept == old @tuner.kept and @tuner.cap == old @tuner.cap
   claim @tuner == old @tuner
     or any report.plan(worded) returned line { worded == @tuner and log(line) called }
   claim if @tuner != old @tuner {
@@ -505,22 +526,67 @@ fn Runner.sample_if_due(edit self) {
   @sample_pause_ends = ended + max(min_sample_pause, (ended - began) * sample_pause_factor)
 }
 
+fn Runner.handle_unread(edit self, signals: sockets.SignalQueue) {
+  // No request to stop is left unread behind another signal.
+  claim last sockets.SignalQueue.next returned none
+  claim @is_draining == old @is_draining or (@is_draining and Runner.interrupt called)
+  claim @stop_requests() <= (old self).stop_requests() + Runner.interrupt.calls.size
+
+  while signals.next(wait: 0s) is some(signal) { @handle_signal(signal, Clock.monotonic()) }
+}
+
 fn Runner.handle_signal(edit self, signal: unix.SignalKind, now: MonotonicTime) {
-  is_launching = @pool.has_waiting() and not @is_draining
+  // Every signal but these two is a request to stop.
+  claim Runner.interrupt.calls.size == if signal is :usr1 | :usr2 { 0 } else { 1 }
+  claim before Runner.interrupt(_, passed, _) { passed == signal }
+  claim @stop_requests() <= (old self).stop_requests() + Runner.interrupt.calls.size
+  claim if signal is :usr1 | :usr2 {
+    @is_draining == old @is_draining and @summary == old @summary
+  } else {
+    @is_draining or not old @is_draining
+  }
+
+  // No signal makes the pool larger.
+  claim @tuner.size() <= (old @tuner).size()
+
+  // The cap is set or lifted exactly when the user asks while there are photos to launch.
+  claim if (old self).heeds_caps() and signal is :usr1 {
+    @tuner.size() == max(old @tuner.kept / 2, @tuner.policy.min)
+      and @tuner.cap == @tuner.size()
+      and @has_new_phase(old @meter, now)
+  } else {
+    @meter == old @meter
+      and @phase_began == old @phase_began
+      and if (old self).heeds_caps() and signal is :usr2 {
+        @tuner.cap is none and @tuner.phase == old @tuner.phase and @tuner.kept == old @tuner.kept
+      } else {
+        @tuner == old @tuner
+      }
+  }
+
   match signal {
-    :usr1 => if is_launching { @cap_pool(now) }
-    :usr2 => if is_launching and @tuner.lift_cap() { log("cap: lifted") }
+    :usr1 => if @has_more_to_launch() { @cap_pool(now) }
+    :usr2 => if @has_more_to_launch() and @tuner.lift_cap() { log("cap: lifted") }
     else => @interrupt(signal, now)
   }
 }
 
+fn Runner.has_more_to_launch(self) -> Bool { @pool.has_waiting() and not @is_draining }
+
+spec fn Runner.heeds_caps(self) -> Bool { @pool.launched < @pool.total and not @is_draining }
+
 fn Runner.cap_pool(edit self, now: MonotonicTime) {
+  claim any report.cap(size) returned line { @tuner.cap == size and log(line) called }
+  claim any report.plan(worded) returned line { worded == @tuner and log(line) called }
+
   @tuner.halve()
   log(report.cap(@tuner.kept))
   @begin_phase(now)
 }
 
 fn Runner.interrupt(edit self, signal: unix.SignalKind, now: MonotonicTime) {
+  proved require signal is not :usr1 and signal is not :usr2
+
   if @interrupted_at is some(first) {
     if signal is not :hup and now - first >= min_signal_gap { @must_abort = true }
     return

@@ -49,6 +49,12 @@ pub type Tuner {
   claim if @phase is :trying(size, _) | :returning(size, _, _) {
     @policy.allows(size) and size != @kept
   }
+  // Nothing above a cap is kept or tried, or on record for a verdict to move to.
+  claim @kept <= @ceiling() <= @policy.max
+  claim every point in @curve.points { point.size <= @ceiling() }
+  claim if @phase is :trying(size, _) | :returning(size, _, _) { size <= @ceiling() }
+  // No trial is so small that a cap would add workers to it.
+  claim if @phase is :trying(size, _) { size >= @kept / 2 }
 
 // A step is a quarter of the pool, to cover ground. When that has missed both ways it's an eighth,
 // and then a sixteenth, to find the exact size.
@@ -70,6 +76,7 @@ pub fn Tuner.new(policy: Policy, start: Workers) -> Tuner {
 // The size that the pool should have now.
 pub fn Tuner.size(self) -> Workers {
   claim @policy.min <= result <= @policy.max
+  claim if @cap is some(cap) { result <= cap }
 
   if @phase is :trying(size, _) { size } else { @kept }
 }
@@ -79,16 +86,26 @@ fn Tuner.ceiling(self) -> Workers { @cap else @policy.max }
 
 // Caps the pool at half the size that's kept, or at the user's minimum, and starts afresh there.
 pub fn Tuner.halve(edit self) {
+  claim @kept == max(old @kept / 2, @policy.min) and @cap == @kept and @policy == old @policy
+  claim @phase is :baseline and @curve.points.is_empty() and @direction is none and @misses == 0
+
+  // It never asks for more workers, even during the trial of a smaller pool.
+  claim @size() <= (old self).size()
+
   cap = max(@kept / 2, @policy.min)
   self = Tuner { ..Tuner(@policy, cap), cap }
 }
 
 // Returns false if there was no cap.
-pub fn Tuner.lift_cap(edit self) -> Bool { @cap.take() is not none }
+pub fn Tuner.lift_cap(edit self) -> Bool {
+  claim result == (old @cap is not none) and self == Tuner { ..old self, cap: none }
+
+  @cap.take() is not none
+}
 
 // Takes a measurement at the current size. There's a verdict if that completes a trial.
 pub fn Tuner.observe(edit self, measured: Measurement) -> Verdict? {
-  claim @policy == old @policy
+  claim @policy == old @policy and @cap == old @cap
 
   // A trial is followed by a return to the earlier size, and only that by a verdict.
   claim if @phase is :trying(_, opening) { opening == measured and @kept == (old self).size() }
@@ -156,7 +173,8 @@ pub fn Tuner.observe(edit self, measured: Measurement) -> Verdict? {
   // It goes on experimenting, unless there's no size that it may try.
   claim if @phase is :baseline { @kept != old @kept }
   claim if @phase is :holding(_) {
-    @kept == @policy.min and (@kept == @policy.max or @policy.finds_crowded(measured))
+    @kept == @policy.min
+      and (@kept == @policy.max or @cap == @kept or @policy.finds_crowded(measured))
   }
 
   match @phase {
@@ -173,7 +191,7 @@ pub fn Tuner.observe(edit self, measured: Measurement) -> Verdict? {
 // Gives up a trial that has gone on too long, and returns its size. Otherwise a few stuck jobs
 // could fill a smaller pool, and hold up the queue for good.
 pub fn Tuner.abandon_if_overdue(edit self, elapsed: Duration) -> Workers? {
-  claim @policy == old @policy and @kept == old @kept and @curve == old @curve
+  claim @policy == old @policy and @cap == old @cap and @kept == old @kept and @curve == old @curve
 
   // Only a trial that has had ten times its baseline is given up, and the earlier size comes back.
   claim if old @phase is :trying(size, opening) and elapsed > opening.length * 10 {
@@ -190,7 +208,7 @@ pub fn Tuner.abandon_if_overdue(edit self, elapsed: Duration) -> Workers? {
 
 // Gives up a trial of a larger pool, and returns its size. It's for when a start has been refused.
 pub fn Tuner.abandon_if_larger(edit self) -> Workers? {
-  claim @policy == old @policy and @kept == old @kept and @curve == old @curve
+  claim @policy == old @policy and @cap == old @cap and @kept == old @kept and @curve == old @curve
   claim if (old self).size() > old @kept {
     result == (old self).size() and @size() == @kept
   } else {
@@ -210,6 +228,7 @@ fn Tuner.abandon(edit self, tried: Workers) {
 
 fn Tuner.conclude(edit self, finished: Trial) -> Verdict {
   require @policy.allows(finished.size)
+    and finished.size <= @ceiling()
     and finished.baseline_size == @kept
     and finished.size != @kept
 
