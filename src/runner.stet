@@ -127,8 +127,9 @@ pub fn run(
   // would end rush, at any time up to its exit.
   _ = Signals.open_queue([:usr1, :usr2]) else panic("they can be caught, and this is main's task")
 
-  log(report.plan(runner.tuner))
   sockets.receive_signals([:int, :term, :hup, :usr1, :usr2], signals => {
+    // A signal that's sent in answer to this line has to reach the queue that's read.
+    log(report.plan(runner.tuner))
     runner.work(signals)
     if runner.must_abort { runner.abort() }
   })
