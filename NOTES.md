@@ -1,7 +1,7 @@
 # Notes
 
 ## Open questions
-- **May a cap go below `--min`?** The ticket that added SIGUSR1 caps the pool at half its size, "and never at less than one worker", and doesn't mention `--min`. Rule 1 and SPEC.md keep the pool within my bounds. So for now the cap stops at `--min`: with `--min 3` and 4 kept, it's 3 and not 2, and is logged as 3.
+None.
 
 ## Rules that must always hold
 1. I never have more jobs running than my maximum, and while photos are waiting the pool is refilled to at least my minimum, unless a start has been refused.
@@ -15,7 +15,7 @@
 9. Whenever and however rush is stopped or killed, runs that share a journal never launch a photo again unless I ask to retry its state.
 10. A photo shows as succeeded only if its job did, and a kill leaves at most `--max` more photos unfinished.
 11. Rush writes no file but the journal, and without `--journal` it writes none and skips nothing.
-12. While a cap is on, no launch takes the number of running jobs above it.
+12. A cap is never below my minimum. While it's on, no launch takes the number of running jobs above it.
 13. After the first launch, neither SIGUSR1 nor SIGUSR2 stops the run, counts toward an abort or changes the exit code.
 
 ## Other rules
