@@ -1,0 +1,41 @@
+#!/bin/sh
+# Has the built program, $PROGRAM, tune real jobs that fail. It runs in an empty folder.
+set -eu
+trap '[ $? = 0 ] || grep -v " failed: " log' EXIT
+
+# run_failing ARGUMENT...
+run_failing() {
+  status=0
+  "$PROGRAM" --start 4 --min 4 --window 500ms --max-queueing 100000 "$@" 2> log || status=$?
+  [ $status = 1 ]
+}
+
+seq 400 > list
+xargs truncate -s 100000 < list
+
+# The jobs share four licenses, and a fifth fails at once. That's tried only once.
+cat > job <<'END'
+echo $1 >> started
+for license in a b c d; do
+  if mkdir $license 2> /dev/null; then
+    sleep .05
+    exec rmdir $license
+  fi
+done
+exit 1
+END
+seq 200 > half
+run_failing --max 8 half sh job
+sort -n started | cmp - half
+failed=$(grep -c ' failed: ' log)
+[ $failed -ge 8 -a $failed -le 20 ]
+[ "$(grep -o 'try: .*' log)" = 'try: 5 workers in place of 4' ]
+[ "$(grep -o 'abandon: .*' log)" = 'abandon: the trial of 5 had too many jobs fail' ]
+[ "$(grep -o 'hold: .*' log | uniq)" = 'hold: 4 workers, as the bounds allow no other size' ]
+
+# Half of these fail at any size, which is no fault of the trial.
+run_failing --max 5 --drift 100 list sh -c 'sleep .04; [ $(($1 % 2)) = 0 ]' job
+if grep abandon: log; then exit 1; fi
+grep -q 'try: 5 workers in place of 4' log
+grep -q 'return: 4 workers' log
+grep -q 'done: 200 succeeded, 200 failed' log
