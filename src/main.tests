@@ -1394,3 +1394,48 @@ test "a cap that leaves the size alone waits for the jobs from when it last chan
     expect log[5].starts_with("measured: 3 workers, {rate}")
   })
 }
+
+test "whatever limit the jobs share, and through any caps, trials cost few photos" (seed: u64) {
+  sim.set_max_delay(0ms)
+  var rng = random.new(seed)
+  (count, tick, licenses) = (120, 10ms, 1 + rng.below(3))
+  with_tool(() => {
+    write_photos(count)
+    Exec.register("prepare", Script { steps: [:sleep(tick)] })
+    process = start_command("--start {licenses} --window {tick * 10} list prepare")
+    wait(tick / 2)
+
+    // For each job, the tick at which it gives back its license. It's 0 for one that got none.
+    var ends = List.filled(licenses, 1), now = 0
+    while process.exit_code() is none {
+      // Of the jobs that may start on the next tick, those that find no license free will fail.
+      now += 1
+      ends.truncate(Exec.calls.size)
+      free = licenses - ends.count(end => end > now)
+      for turn in 0..=licenses {
+        (code, length) = if turn < free { (0, 1 + rng.below(3)) } else { (1, 1) }
+        Exec.register("prepare", Script { code, steps: [:sleep(tick * length)] }, ["p{ends.size}"])
+        ends.push(if turn < free { now + length } else { 0 })
+      }
+
+      if rng.below(50) == 0 {
+        send(process, [:usr1, :usr2], 1ms)
+        wait(tick - 2ms)
+      } else {
+        wait(tick)
+      }
+    }
+
+    // It takes eight to find the limit. A cap drops that count, and may leave one more to end.
+    log = without_times(process.stderr())
+    var failed = 0, is_known = false
+    for line in log {
+      if line.starts_with("failed") { failed += 1 }
+      if line.starts_with("cap") and not is_known { failed = 0 }
+      if line == "abandon: the trial of {licenses + 1} had too many jobs fail" { is_known = true }
+      expect failed <= 9
+    }
+
+    expect launches() == List.filled_by(count, number => "prepare p{number}")
+  })
+}
