@@ -17,6 +17,7 @@ None.
 11. Rush writes no file but the journal, and without `--journal` it writes none and skips nothing.
 12. A cap is never below my minimum. While it's on, no launch takes the number of running jobs above it.
 13. After the first launch, neither SIGUSR1 nor SIGUSR2 stops the run, counts toward an abort or changes the exit code.
+14. A size whose trial was abandoned for failures isn't tried or kept for the next 100 measurements.
 
 ## Other rules
 - The whole list is read before anything runs. Empty lines are skipped, and so is a path that's spelled exactly like an earlier one.
@@ -35,6 +36,8 @@ None.
 - A trial's step is a quarter, an eighth or a sixteenth of the pool, and at least one worker.
 - Baselines also disagree if their queueing or their storage waits differ by more than 20 percentage points, and by more than a fifth of the larger. Without scheduler readings, throughput alone decides.
 - A trial that takes ten times as long as its baseline is abandoned, so that stuck jobs can't keep the pool at a trial's smaller size. That includes its wait to begin.
+- A trial's failures are counted among all the jobs that end after its `try:` line, even those launched before it. Its baseline's are counted among the jobs in the `measured:` line before that.
+- The 100 measurements for which a failing size is banned are `measured:` lines. The size may be tried straight after the hundredth.
 - The record is dropped when an accepted trial's baseline differs from it by more than `--drift`. Otherwise every older result is multiplied by that baseline over the record for the baseline's size. Each new throughput is then averaged with the one on record for its size.
 - A result isn't scaled if that record is 0, or the product would overflow. Either takes `--tolerance 100`, with which the results decide nothing.
 - A second signal to stop is ignored if it's SIGHUP, or comes within half a second of the first. Aborted jobs get SIGTERM, and SIGKILL three seconds later.

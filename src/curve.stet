@@ -130,6 +130,9 @@ pub fn Curve.record(edit self, size: Workers, throughput: Throughput) {
   @points.push(updated)
 }
 
+// Forgets the results for this size and every larger one.
+pub fn Curve.forget_from(edit self, size: Workers) { @points.retain(point => point.size < size) }
+
 // A new observation counts for half. Taken alone, lucky ones would walk the pool up a plateau.
 pub fn Curve.averaged(self, size: Workers, latest: Throughput) -> Point {
   claim result.size == size

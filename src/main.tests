@@ -1439,3 +1439,24 @@ test "whatever limit the jobs share, and through any caps, trials cost few photo
     expect launches() == List.filled_by(count, number => "prepare p{number}")
   })
 }
+
+test "a failing trial is abandoned at once, and its size is a bound for 100 measurements" {
+  with_tool(() => {
+    // A measurement takes nine jobs. The eighth failure would also have completed the trial's.
+    write_photos(920)
+    Exec.register("prepare", Script { steps: [:sleep(1ms)] })
+    for number in 10..18 {
+      Exec.register("prepare", Script { code: 1, steps: [:sleep(1ms)] }, ["p{number}"])
+    }
+
+    log = log_of("--start 1 --window 1ms").filter(line => not line.starts_with("failed"))
+    expect log[2..5] == [
+      "try: 2 workers in place of 1",
+      "abandon: the trial of 2 had too many jobs fail",
+      "baseline: 1 worker",
+    ]
+    expect log[5..].filter(line => is_plan(line))
+      == List<Text>.filled(99, "hold: 1 worker, as the bounds allow no other size")
+        + ["try: 2 workers in place of 1"]
+  })
+}

@@ -9,7 +9,15 @@ import ./scheduler { Waits }
 // In bytes an hour, so that slow jobs on small files don't round to nothing.
 pub type Throughput = i128 where it >= 0
 
-pub data Measurement { throughput: Throughput, waits: Waits?, jobs: Int, length: Duration }
+// How many jobs have ended, and how many of those failed.
+pub data Tally { jobs: Size = 0, failed: Size = 0 }
+
+fn Tally.add(edit self, has_failed: Bool) {
+  @jobs += 1
+  if has_failed { @failed += 1 }
+}
+
+pub data Measurement { throughput: Throughput, waits: Waits?, ended: Tally, length: Duration }
 
 // A job that's still running, and the size of its file.
 pub data Unfinished { started: MonotonicTime, bytes: Int }
@@ -19,7 +27,7 @@ const min_jobs = 8
 
 type Window {
   opened: MonotonicTime,
-  jobs: Int = 0,
+  ended: Tally = Tally {},
   scaled_bytes: i128 = 0,
   worker_time: Duration = 0s,
 }
@@ -31,7 +39,13 @@ fn scaled(bytes: Int) -> i128 { i128(bytes) * 1h.micros() }
 // list.
 type Stage = settling(jobs_left: Size, holdovers: Set<Int>) | open(Window)
 
-pub type Meter { pub readonly size: Workers, min_length: Duration, stage: Stage }
+pub type Meter {
+  pub readonly size: Workers,
+  // Unlike a measurement's, this includes the jobs that ended before the window opened.
+  pub readonly ended: Tally = Tally {},
+  min_length: Duration,
+  stage: Stage,
+}
 
 // The window opens once any surplus among the `running` jobs has ended, and then one more job for
 // each worker, since those ran partly in the earlier pool. Quick new jobs can make up that count,
@@ -45,8 +59,12 @@ pub fn Meter.new(
   Meter { size, min_length, stage: :settling(max(running, size), holdovers) }
 }
 
-// Notes that a job has ended, having completed `bytes`.
-pub fn Meter.record(edit self, started: MonotonicTime, ended: MonotonicTime, bytes: Int) {
+// Notes that a job has ended, having completed `bytes`, which is none if it failed.
+pub fn Meter.record(edit self, started: MonotonicTime, ended: MonotonicTime, bytes: Int?) {
+  claim @ended.jobs == old @ended.jobs + 1
+  claim @ended.failed == old @ended.failed + if bytes is none { 1 } else { 0 }
+
+  @ended.add(bytes is none)
   match edit @stage {
     :settling(jobs_left, _) => if jobs_left > 0 { jobs_left -= 1 }
     :open(window) => window.record(started, ended, bytes)
@@ -67,16 +85,16 @@ fn Meter.open_if_settled(edit self, now: MonotonicTime) {
   }
 }
 
-fn Window.record(edit self, started: MonotonicTime, ended: MonotonicTime, bytes: Int) {
+fn Window.record(edit self, started: MonotonicTime, ended: MonotonicTime, bytes: Int?) {
   if ended <= @opened { return }
   inside = ended - max(started, @opened)
-  var credit = scaled(bytes)
+  var credit = scaled(bytes else 0)
   if started <= @opened {
     credit = credit.mul_div(inside.micros(), (ended - started).micros(), :half_even)
       else panic("a part is no larger than the whole")
   }
 
-  @jobs += 1
+  @ended.add(bytes is none)
   @scaled_bytes += credit
   @worker_time += inside
 }
@@ -112,9 +130,9 @@ pub fn Meter.read(
 ) -> Measurement? {
   :open(window) = @stage else return none
   length = now - window.opened
-  if length < @min_length or window.jobs < max(min_jobs, 2 * @size) { return none }
+  if length < @min_length or window.ended.jobs < max(min_jobs, 2 * @size) { return none }
 
   scaled_bytes = window.scaled_bytes + running.sum(job => window.progress_of(job, now))
   throughput = scaled_bytes / length.micros()
-  Measurement { throughput, waits, jobs: window.jobs, length }
+  Measurement { throughput, waits, ended: window.ended, length }
 }

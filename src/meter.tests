@@ -15,7 +15,7 @@ test "the throughput is exact, however the waves of jobs fit the window" {
   job_time = each(30ms, 900ms, 4s, 1h)
   measurement = measure_waves(Meter(size, 0, 10s), size, job_time)
   expect measurement.throughput == size * 1000 * (1h / job_time)
-  expect measurement.length >= 10s and measurement.jobs >= max(8, 2 * size)
+  expect measurement.length >= 10s and measurement.ended.jobs >= max(8, 2 * size)
 }
 
 test "a worker that's stuck on one job adds nothing" {

@@ -14,7 +14,8 @@ pub fn measurement(size: Workers, measured: Measurement) -> LogLine {
     none => "no scheduler readings"
   }
 
-  "measured: {workers(size)}, {rate(measured.throughput)} over {measured.jobs} jobs, {readings}"
+  jobs = measured.ended.jobs
+  "measured: {workers(size)}, {rate(measured.throughput)} over {jobs} jobs, {readings}"
 }
 
 // What the tuner has decided to measure next.

@@ -10,7 +10,13 @@ fn verdict_on(readings: [(Size, Size)]) -> Text {
   var state = Tuner(Policy { min: 1, max: 9, tolerance: 5, drift: 10, max_queueing: 50 }, 4)
   for (per_second, queueing) in readings {
     waits = Waits { queueing, storage: 0 }
-    measured = Measurement { throughput: per_second * 3600, waits, jobs: 8, length: 1s }
+    measured = Measurement {
+      throughput: per_second * 3600,
+      waits,
+      ended: meter.Tally { jobs: 8 },
+      length: 1s,
+    }
+
     if state.observe(measured) is some(decided) { return verdict(decided).unquoted() }
   }
 
@@ -28,7 +34,7 @@ test "a verdict says what was decided, and why" {
 // A trial of 5 workers in place of 4, in which the fifth only waited on storage.
 fn trial_on_storage() -> Trial {
   waits = Waits { queueing: 0, storage: 0 }
-  usual = Measurement { throughput: 3600, waits, jobs: 8, length: 1s }
+  usual = Measurement { throughput: 3600, waits, ended: meter.Tally { jobs: 8 }, length: 1s }
   during = Measurement { ..usual, waits: Waits { ..waits, storage: 20 } }
   Trial { baseline_size: 4, size: 5, opening: usual, during, closing: usual }
 }

@@ -106,6 +106,7 @@ pub fn run(
 
   // Only `tune`, `note_refusal` and `handle_signal` decide anything.
   claim never uses Tuner.observe except [Runner.tune]
+  claim never uses Tuner.abandon_if_failing except [Runner.tune]
   claim never uses Tuner.abandon_if_overdue except [Runner.tune]
   claim never uses Tuner.abandon_if_larger except [Runner.note_refusal]
   claim never uses Tuner.halve except [Runner.handle_signal]
@@ -372,7 +373,7 @@ fn Runner.finish(edit self, job: Job, outcome: Outcome, now: MonotonicTime) {
   claim before Meter.record(_, started, ended, bytes) {
     started == job.started
       and ended == now
-      and bytes == if outcome is :succeeded { job.bytes } else { 0 }
+      and if outcome is :succeeded { bytes == job.bytes } else { bytes is none }
   }
 
   // The journal hears of it too, and is told that it succeeded or failed only if it did.
@@ -394,7 +395,7 @@ fn Runner.finish(edit self, job: Job, outcome: Outcome, now: MonotonicTime) {
   @pool.finish()
   @is_refused = false
   @stop_waiting_for(job, now)
-  @meter.record(job.started, now, if outcome is :succeeded { job.bytes } else { 0 })
+  @meter.record(job.started, now, if outcome is :succeeded { job.bytes } else { none })
   match outcome {
     :succeeded => @summary.succeeded += 1
     :failed(how) | :unknown(how) => {
@@ -458,11 +459,17 @@ fn Runner.tune(edit self, now: MonotonicTime) {
 
   // Each phase is timed from its own start, and has a new meter that knows of the running jobs.
   claim before Tuner.abandon_if_overdue(_, elapsed) { elapsed == now - old @phase_began }
-  claim if Tuner.observe called or Tuner.abandon_if_overdue returned some(_) {
+  claim if Tuner.observe called
+      or Tuner.abandon_if_failing returned some(_)
+      or Tuner.abandon_if_overdue returned some(_) {
     @has_new_phase(old @meter, now)
   } else {
     @phase_began == old @phase_began and @meter == old @meter
   }
+
+  // A trial is always checked for failures, with all of its jobs, and before it can be measured.
+  claim Tuner.abandon_if_failing(_, old @meter.ended) called
+  claim before Tuner.observe(_, _) { Tuner.abandon_if_failing returned none }
 
   // The tuner is given what the meter read, and its verdict and its next step go to the log.
   claim before Tuner.observe(_, measured) { last Meter.read returned some(measured) }
@@ -473,7 +480,9 @@ fn Runner.tune(edit self, now: MonotonicTime) {
   claim @tuner == old @tuner
     or any report.plan(worded) returned line { worded == @tuner and log(line) called }
 
-  if @meter.read(now, @jobs.unfinished(), @sampler.waits()) is some(measured) {
+  if @tuner.abandon_if_failing(@meter.ended) is some(size) {
+    log("abandon: the trial of {size} had too many jobs fail")
+  } else if @meter.read(now, @jobs.unfinished(), @sampler.waits()) is some(measured) {
     log(report.measurement(@tuner.size(), measured))
     @has_logged_refusal = false
     if @tuner.observe(measured) is some(verdict) { log(report.verdict(verdict)) }

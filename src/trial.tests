@@ -1,7 +1,12 @@
 import ./scheduler { Waits }
 
 fn measured(throughput: Throughput, queueing: Size = 0, storage: Size = 0) -> Measurement {
-  Measurement { throughput, waits: Waits { queueing, storage }, jobs: 8, length: 10s }
+  Measurement {
+    throughput,
+    waits: Waits { queueing, storage },
+    ended: meter.Tally { jobs: 8 },
+    length: 10s,
+  }
 }
 
 fn between(opening: Measurement, closing: Measurement) -> Trial {

@@ -1,7 +1,7 @@
 // Decides the pool's size, by a cycle of baseline, trial and baseline again. It's given
 // measurements, and knows nothing of processes or clocks.
 import ./curve { Choice, Curve, Point }
-import ./meter { Measurement }
+import ./meter { Measurement, Tally }
 import ./pool { Workers }
 import ./scheduler { Waits }
 import ./trial { Flaw, Percent, Trial }
@@ -32,12 +32,16 @@ pub type Verdict = discarded(Trial, Flaw) | accepted(Trial, Choice, has_load_cha
 
 type Direction = smaller | larger
 
+// A trial of this size made jobs fail, so for a while the pool stays below it.
+pub data Ban { size: Workers, measurements_left: Size }
+
 pub type Tuner {
   pub readonly policy: Policy,
   pub readonly kept: Workers,
   pub readonly phase: Phase = :baseline,
   // A lower maximum that the user has set for now.
   pub readonly cap: Workers? = none,
+  pub readonly ban: Ban? = none,
   curve: Curve,
   // Which way to try next. With none, the scheduler's readings decide.
   direction: Direction? = none,
@@ -49,8 +53,8 @@ pub type Tuner {
   claim if @phase is :trying(size, _) | :returning(size, _, _) {
     @policy.allows(size) and size != @kept
   }
-  // Nothing above a cap is kept or tried, or on record for a verdict to move to.
-  claim @kept <= @ceiling() <= @policy.max
+  // Nothing that's banned or above a cap is kept or tried, or on record for a verdict to move to.
+  claim @kept <= @ceiling() and (@cap else @policy.max) <= @policy.max
   claim every point in @curve.points { point.size <= @ceiling() }
   claim if @phase is :trying(size, _) | :returning(size, _, _) { size <= @ceiling() }
   // No trial is so small that a cap would add workers to it.
@@ -67,6 +71,13 @@ const notable_queueing = 20
 // A trial is given this many times as long as its baseline took.
 const patience = 10
 
+// A larger trial is failing once this many of its jobs have failed, and their share is more than
+// this many percentage points above its baseline's.
+const min_failures = 8
+const max_failure_rise = 20
+
+const ban_measurements = 100
+
 pub fn Tuner.new(policy: Policy, start: Workers) -> Tuner {
   require policy.allows(start)
 
@@ -77,23 +88,28 @@ pub fn Tuner.new(policy: Policy, start: Workers) -> Tuner {
 pub fn Tuner.size(self) -> Workers {
   claim @policy.min <= result <= @policy.max
   claim if @cap is some(cap) { result <= cap }
+  claim if @ban is some(ban) { result < ban.size and @kept < ban.size }
 
   if @phase is :trying(size, _) { size } else { @kept }
 }
 
 // The largest size that it may keep or try.
-fn Tuner.ceiling(self) -> Workers { @cap else @policy.max }
+fn Tuner.ceiling(self) -> Int {
+  allowed = @cap else @policy.max
+  if @ban is some(ban) { min(allowed, ban.size - 1) } else { allowed }
+}
 
 // Caps the pool at half the size that's kept, or at the user's minimum, and starts afresh there.
 pub fn Tuner.halve(edit self) {
   claim @kept == max(old @kept / 2, @policy.min) and @cap == @kept and @policy == old @policy
   claim @phase is :baseline and @curve.points.is_empty() and @direction is none and @misses == 0
+  claim @ban == old @ban
 
   // It never asks for more workers, even during the trial of a smaller pool.
   claim @size() <= (old self).size()
 
   cap = max(@kept / 2, @policy.min)
-  self = Tuner { ..Tuner(@policy, cap), cap }
+  self = Tuner { ..Tuner(@policy, cap), cap, ban: @ban }
 }
 
 // Returns false if there was no cap.
@@ -106,6 +122,13 @@ pub fn Tuner.lift_cap(edit self) -> Bool {
 // Takes a measurement at the current size. There's a verdict if that completes a trial.
 pub fn Tuner.observe(edit self, measured: Measurement) -> Verdict? {
   claim @policy == old @policy and @cap == old @cap
+
+  // A ban lasts for just as many measurements as it had left.
+  claim if old @ban is some(ban) and ban.measurements_left > 1 {
+    @ban == Ban { size: ban.size, measurements_left: ban.measurements_left - 1 }
+  } else {
+    @ban is none
+  }
 
   // A trial is followed by a return to the earlier size, and only that by a verdict.
   claim if @phase is :trying(_, opening) { opening == measured and @kept == (old self).size() }
@@ -174,9 +197,13 @@ pub fn Tuner.observe(edit self, measured: Measurement) -> Verdict? {
   claim if @phase is :baseline { @kept != old @kept }
   claim if @phase is :holding(_) {
     @kept == @policy.min
-      and (@kept == @policy.max or @cap == @kept or @policy.finds_crowded(measured))
+      and (@kept == @policy.max
+        or @cap == @kept
+        or (@ban is some(ban) and ban.size == @kept + 1)
+        or @policy.finds_crowded(measured))
   }
 
+  @ban = @ban?.after_measurement()
   match @phase {
     :baseline | :holding(_) => @phase = @plan(measured)
     :trying(size, opening) => @phase = :returning(size, opening, measured)
@@ -188,10 +215,50 @@ pub fn Tuner.observe(edit self, measured: Measurement) -> Verdict? {
   none
 }
 
+fn Ban.after_measurement(self) -> Ban? {
+  if @measurements_left <= 1 { return none }
+  Ban { ..self, measurements_left: @measurements_left - 1 }
+}
+
+// Gives up a trial of a larger pool that makes jobs fail, and returns its size, which is banned.
+// `ended` has the jobs that have ended since the trial began.
+pub fn Tuner.abandon_if_failing(edit self, ended: Tally) -> Workers? {
+  claim @policy == old @policy and @cap == old @cap and @kept == old @kept
+  claim if old @phase is :trying(size, opening)
+      and size > old @kept
+      and ended.failed >= 8
+      and 5 * ended.failed * opening.ended.jobs
+        > (5 * opening.ended.failed + opening.ended.jobs) * ended.jobs {
+    result == size
+      and @size() == @kept
+      and @ban == Ban { size, measurements_left: 100 }
+      and @curve.points == (old @curve).points.filter(point => point.size < size)
+  } else {
+    result is none and self == old self
+  }
+
+  // A new ban covers every size that an earlier one did.
+  claim if old @ban is some(earlier) { @ban is some(ban) and ban.size <= earlier.size }
+
+  :trying(size, opening) = @phase else return none
+  if size < @kept or not is_failing(ended, opening.ended) { return none }
+  @abandon(size)
+  @curve.forget_from(size)
+  @ban = Ban { size, measurements_left: ban_measurements }
+  size
+}
+
+fn is_failing(tried: Tally, baseline: Tally) -> Bool {
+  // Both shares are over the product of the two counts.
+  rise = i128(tried.failed) * baseline.jobs - i128(baseline.failed) * tried.jobs
+  tried.failed >= min_failures and rise * 100 > i128(tried.jobs) * baseline.jobs * max_failure_rise
+}
+
 // Gives up a trial that has gone on too long, and returns its size. Otherwise a few stuck jobs
 // could fill a smaller pool, and hold up the queue for good.
 pub fn Tuner.abandon_if_overdue(edit self, elapsed: Duration) -> Workers? {
   claim @policy == old @policy and @cap == old @cap and @kept == old @kept and @curve == old @curve
+  claim @ban == old @ban
 
   // Only a trial that has had ten times its baseline is given up, and the earlier size comes back.
   claim if old @phase is :trying(size, opening) and elapsed > opening.length * 10 {
@@ -209,6 +276,7 @@ pub fn Tuner.abandon_if_overdue(edit self, elapsed: Duration) -> Workers? {
 // Gives up a trial of a larger pool, and returns its size. It's for when a start has been refused.
 pub fn Tuner.abandon_if_larger(edit self) -> Workers? {
   claim @policy == old @policy and @cap == old @cap and @kept == old @kept and @curve == old @curve
+  claim @ban == old @ban
   claim if (old self).size() > old @kept {
     result == (old self).size() and @size() == @kept
   } else {

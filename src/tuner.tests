@@ -3,7 +3,7 @@ import random
 const usual = Policy { min: 1, max: 100, tolerance: 5, drift: 10, max_queueing: 50 }
 
 fn measured(throughput: Int, waits: Waits? = none) -> Measurement {
-  Measurement { throughput, waits, jobs: 8, length: 10s }
+  Measurement { throughput, waits, ended: Tally { jobs: 8 }, length: 10s }
 }
 
 // A machine on which each worker adds as much as the last, up to `knee`, and then costs a little.
@@ -219,4 +219,68 @@ test "a cap at the minimum holds the pool as a bound does, and not as crowding d
   tuner.halve()
   _ = tuner.observe(measured(1000))
   expect tuner.phase == :holding(:bounds)
+}
+
+test "a larger trial is abandoned at eight failures, if their share is over 20 points higher" {
+  // The baseline is of eight jobs.
+  (usually_failed, jobs, failed, is_abandoned) = each(
+    (0, 7, 7, false),
+    (0, 8, 8, true),
+    (0, 39, 8, true),
+    (0, 40, 8, false),
+    (4, 100, 70, false),
+    (4, 100, 71, true),
+    (7, 100, 100, false),
+  )
+  var tuner = Tuner(usual, 4)
+  _ = tuner.observe(Measurement {
+    ..measured(1000),
+    ended: Tally { jobs: 8, failed: usually_failed },
+  })
+
+  expect (tuner.abandon_if_failing(Tally { jobs, failed }) == 5) == is_abandoned
+  expect tuner.size() == if is_abandoned { 4 } else { 5 }
+}
+
+const all_failed = Tally { jobs: 8, failed: 8 }
+
+test "failures end neither a baseline nor a smaller trial" {
+  var tuner = Tuner(Policy { ..usual, max: 4 }, 4)
+  for _ in 0..3 {
+    expect tuner.abandon_if_failing(all_failed) is none
+    run_on_machine(edit tuner, 4, 1)
+  }
+}
+
+test "a failing trial's size and larger ones are forgotten, and a size between is still tried" {
+  var tuner = Tuner(usual, 8)
+  for size in 7..=11 { tuner.curve.record(size, 1000 * size) }
+  run_on_machine(edit tuner, 20, 1)
+  expect tuner.abandon_if_failing(all_failed) == 10
+  expect tuner.curve.points.map(point => point.size) == [7, 8, 9]
+  run_on_machine(edit tuner, 20, 99)
+  expect tuner.kept == 9
+  run_on_machine(edit tuner, 12)
+  expect tuner.kept == 12
+}
+
+test "through any caps and further failures, a size that failed waits 100 measurements" (
+  seed: u64,
+) {
+  var rng = random.new(seed), tuner = Tuner(usual, 1 + rng.below(40))
+  var failures = List<(Int, Int)>()
+  for turn in 0..400 {
+    match rng.below(40) {
+      0 => tuner.halve()
+      1..=4 => _ = tuner.lift_cap()
+      5..=8 => if tuner.abandon_if_failing(all_failed) is some(size) { failures.push((turn, size)) }
+      else => {}
+    }
+
+    for (failed_at, size) in failures {
+      expect turn >= failed_at + 100 or max(tuner.size(), tuner.kept) < size
+    }
+
+    run_on_machine(edit tuner, 100, 1)
+  }
 }
