@@ -1460,3 +1460,17 @@ test "a failing trial is abandoned at once, and its size is a bound for 100 meas
         + ["try: 2 workers in place of 1"]
   })
 }
+
+test "jobs that outlast a measurement count if their files are large, and not if they've stalled" {
+  (bytes, rate) = each((40_000, "40.00 kB/s"), (1000, "10.00 kB/s"))
+  with_tool(() => {
+    write_photos_of(List.filled(3, bytes) + List.filled(57, 1000))
+    Exec.register("prepare", Script { steps: [:sleep(100ms)] })
+    for number in 0..3 {
+      Exec.register("prepare", Script { steps: [:sleep(4s)] }, ["p{number}"])
+    }
+
+    expect log_of("--min 4 --max 4 --window 500ms")[1]
+      == "measured: 4 workers, {rate} over 8 jobs, no scheduler readings"
+  })
+}
