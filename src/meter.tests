@@ -1,3 +1,5 @@
+import random
+
 // Has `busy` workers each complete 1,000 bytes every `job_time`, all at the same moments. The
 // others are stuck throughout.
 fn measure_waves(take meter: Meter, busy: Int, job_time: Duration) -> Measurement {
@@ -71,5 +73,30 @@ test "it waits for the surplus and a job for each worker, and then for eight job
     meter.record(now - 500ms, now, 1000)
     expect meter.is_settling() == (ended < settling)
     expect (meter.read(now, []) is not none) == (ended == settling + counted)
+  }
+}
+
+// Its job takes a millisecond for each byte.
+fn Unfinished.end(self) -> MonotonicTime { @started + 1ms * @bytes }
+
+test "workers that keep one pace are measured at that pace, whatever their files" (seed: u64) {
+  var rng = random.new(seed), now = Clock.monotonic(), running = List<Unfinished>()
+  (size, window) = (1 + rng.below(8), 1ms * (1 + rng.below(500)))
+  var meter = Meter(size, 0, window), measurements = 0
+  while measurements < 10 {
+    while running.size < size {
+      bytes = 1 + rng.below(if rng.below(10) == 0 { 5000 } else { 30 })
+      running.push(Unfinished { started: now, bytes })
+    }
+
+    running.sort_by(job => job.end())
+    ended = running.remove(0)
+    now = ended.end()
+    meter.record(ended.started, now, ended.bytes)
+    if meter.read(now, running) is some(measured) {
+      expect measured.throughput == size * (1h / 1ms)
+      meter = Meter(size, running.size, window)
+      measurements += 1
+    }
   }
 }
