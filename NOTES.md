@@ -31,7 +31,7 @@ None.
 - A start that takes over 30 seconds, or fails with no error from the system, has broken off, and may have run. It's logged as `failed: the job for PATH may not have started` and counted as failed in `done:`. The run stops, the line to resume from comes after it, and a journal has it as unfinished.
 - A trial of a larger pool that meets a refusal is abandoned. Any other measurement goes on, and is logged under the size that was asked for.
 - A measurement begins once any surplus jobs, and one more for each worker, have ended, and every job that was running when the size last changed has ended or been logged as slow. It lasts until at least eight jobs, and two for each worker, have ended.
-- A job that began before a measurement counts for its part inside, or for nothing if it outlasts it. One that began inside and is still running is taken to keep the others' pace, up to the size of its file.
+- A job that began before a measurement and ends in it counts for its part inside.
 - /proc is sampled at most every 20 ms, and less often when that's slow, but always once half of a measurement's `--window` has passed.
 - A trial's step is a quarter, an eighth or a sixteenth of the pool, and at least one worker.
 - Baselines also disagree if their queueing or their storage waits differ by more than 20 percentage points, and by more than a fifth of the larger. Without scheduler readings, throughput alone decides.

@@ -99,12 +99,16 @@ fn Window.record(edit self, started: MonotonicTime, ended: MonotonicTime, bytes:
   @worker_time += inside
 }
 
-// Estimates a running job's scaled bytes. It's taken to keep the pace of those that have ended, but
-// only to the end of its file, or a stalled worker would look as useful as any other.
+// Estimates the scaled bytes that a running job has got through inside the window.
 fn Window.progress_of(self, job: Unfinished, now: MonotonicTime) -> i128 {
-  // One that has held a worker for the whole window has shown no progress at all.
-  if job.started <= @opened { return 0 }
-  at_pace = @scaled_bytes.mul_div((now - job.started).micros(), @worker_time.micros(), :floor)
+  @progress_by(job, now) - @progress_by(job, @opened)
+}
+
+// A job is taken to keep the pace of those that have ended, but only to the end of its file, or a
+// stalled worker would look as useful as any other.
+fn Window.progress_by(self, job: Unfinished, time: MonotonicTime) -> i128 {
+  if time <= job.started { return 0 }
+  at_pace = @scaled_bytes.mul_div((time - job.started).micros(), @worker_time.micros(), :floor)
   if at_pace is some(done) and done < scaled(job.bytes) { done } else { scaled(job.bytes) }
 }
 

@@ -54,6 +54,19 @@ test "a running job counts at the others' pace, and for no more than its file" {
   expect meter.read(opened + 8s, [running])?.throughput == (8000 + counted) * 3600 / 8
 }
 
+test "a running job from before the window counts until that pace would have finished its file" {
+  (bytes, counted) =
+    each((0, 0), (3000, 0), (3001, 1), (10_999, 7999), (11_001, 8000), (Int.max_value(), 8000))
+  var meter = Meter(2, 0, 8s)
+  opened = Clock.monotonic()
+  for second in -1..=8 {
+    meter.record(opened + 1s * (second - 1), opened + 1s * second, 1000)
+  }
+
+  running = Unfinished { started: opened - 3s, bytes }
+  expect meter.read(opened + 8s, [running])?.throughput == (8000 + counted) * 3600 / 8
+}
+
 test "the largest files at the greatest speed don't overflow" {
   var meter = Meter(1, 0, 1us)
   start = Clock.monotonic()
