@@ -1474,3 +1474,25 @@ test "jobs that outlast a measurement count if their files are large, and not if
       == "measured: 4 workers, {rate} over 8 jobs, no scheduler readings"
   })
 }
+
+test "a hung job idles the other worker only until it's slow, and trials resume once it ends" {
+  sim.set_max_delay(0ms)
+  with_tool(() => {
+    write_photos(150)
+    Exec.register("prepare", Script { steps: [:sleep(10ms)] })
+    Exec.register("prepare", Script { steps: [:sleep(2s)] }, ["p0"])
+    process = start_command("--max 2 --window 100ms list prepare")
+    wait(1995ms)
+    log = without_times(process.stderr()).filter(line => not line.starts_with("measured"))
+    expect launches().size >= 110
+    expect log[1..5] == [
+      "try: 1 worker in place of 2",
+      "slow: the job for p0 (pid {first_pid}) is still running",
+      "abandon: the trial of 1 is taking too long to finish its jobs",
+      "baseline: 2 workers",
+    ]
+    expect log[5..]
+      == List<Text>.filled(8, "hold: 2 workers, as slow jobs would fill a smaller pool")
+    expect process.wait_for_exit(1m) == 0 and process.stderr().contains("measured: 1 worker")
+  })
+}

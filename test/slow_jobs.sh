@@ -41,3 +41,14 @@ rm log
 grep -q 'long job ended' log
 [ "$(sed '/long job ended/q' log | grep -c measured:)" -le 2 ]
 tail -n 1 log | grep -q 'done: 220 succeeded, 0 failed'
+
+# The first job lasts until the last has run. Once it's slow, it doesn't idle the other worker.
+seq 150 > list
+cat > job <<'END'
+if [ $1 = 1 ]; then until [ -e go ]; do sleep .05; done; else sleep .01; fi
+[ $1 != 150 ] || touch go
+END
+"$PROGRAM" --start 2 --max 2 --window 100ms list sh job 2> log
+if sed -n '/ slow: /,$p' log | grep try:; then exit 1; fi
+[ "$(grep -o 'hold: .*' log | uniq)" = 'hold: 2 workers, as slow jobs would fill a smaller pool' ]
+tail -n 1 log | grep -q 'done: 150 succeeded, 0 failed'
