@@ -1496,3 +1496,42 @@ test "a hung job idles the other worker only until it's slow, and trials resume 
     expect process.wait_for_exit(1m) == 0 and process.stderr().contains("measured: 1 worker")
   })
 }
+
+test "whichever jobs hang, a smaller pool is tried only while they leave room in it" (seed: u64) {
+  sim.set_max_delay(0ms)
+  var rng = random.new(seed)
+  (count, tick, most) = (90, 10ms, 2 + rng.below(3))
+  lengths = List.filled_by(count, _ => if rng.below(12) == 0 { 15 + rng.below(60) } else { 1 })
+  with_tool(() => {
+    write_photos(count)
+    for number, length in lengths {
+      Exec.register("prepare", Script { steps: [:sleep(tick * length)] }, ["p{number}"])
+    }
+
+    process = start_command("--max {most} --window {tick * 2} list prepare")
+    wait(tick / 2)
+    var spans = List<Span>(), now = 0, lines_read = 0
+    while Exec.calls.size < count {
+      for number in spans.size..Exec.calls.size {
+        spans.push(Span { start: now, end: now + lengths[number] })
+      }
+
+      slow = spans.count(span => span.start + 20 <= now < span.end)
+      log = without_times(process.stderr())
+      size = planned_size(log)
+      kept = planned_size(log.filter(line => not line.starts_with("try")))
+      expect size >= kept or slow < size
+      expect size <= spans.count(span => now < span.end) <= most
+      for line in log[lines_read..].filter(line => line.starts_with("hold")) {
+        expect line == "hold: {kept} workers, as slow jobs would fill a smaller pool"
+        expect slow >= kept - 1
+      }
+
+      lines_read = log.size
+      wait(tick)
+      now += 1
+    }
+
+    expect process.wait_for_exit(1m) == 0 and Exec.signals.is_empty()
+  })
+}
