@@ -18,6 +18,7 @@ None.
 12. A cap is never below my minimum. While it's on, no launch takes the number of running jobs above it.
 13. After the first launch, neither SIGUSR1 nor SIGUSR2 stops the run, counts toward an abort or changes the exit code.
 14. A size whose trial was abandoned for failures isn't tried or kept for the next 100 measurements.
+15. A smaller trial never begins or goes on while slow jobs alone would fill it.
 
 ## Other rules
 - The whole list is read before anything runs. Empty lines are skipped, and so is a path that's spelled exactly like an earlier one.
@@ -33,7 +34,7 @@ None.
 - A measurement begins once any surplus jobs, and one more for each worker, have ended, and every job that was running when the size last changed has ended or been logged as slow. It lasts until at least eight jobs, and two for each worker, have ended.
 - A job that began before a measurement and ends in it counts for its part inside.
 - /proc is sampled at most every 20 ms, and less often when that's slow, but always once half of a measurement's `--window` has passed.
-- A trial's step is a quarter, an eighth or a sixteenth of the pool, and at least one worker.
+- A trial's step is a quarter, an eighth or a sixteenth of the pool, and at least one worker. It's shortened to stop short of a banned size, or of one that slow jobs would fill.
 - Baselines also disagree if their queueing or their storage waits differ by more than 20 percentage points, and by more than a fifth of the larger. Without scheduler readings, throughput alone decides.
 - A trial that takes ten times as long as its baseline is abandoned, so that stuck jobs can't keep the pool at a trial's smaller size. That includes its wait to begin.
 - A trial's failures are counted among all the jobs that end after its `try:` line, even those launched before it. Its baseline's are counted among the jobs in the `measured:` line before that.
@@ -43,6 +44,7 @@ None.
 - A second signal to stop is ignored if it's SIGHUP, or comes within half a second of the first. Aborted jobs get SIGTERM, and SIGKILL three seconds later.
 - A cap is on from when it's logged. It begins a new baseline even if the size stays the same, and the next trial's step and direction are chosen as at the start of a run.
 - A cap counts as a bound in the log, so a pool that's capped at `--min` holds "as the bounds allow no other size".
+- A pool that's too crowded to grow, and that slow jobs keep from shrinking, holds "as slow jobs would fill a smaller pool".
 - The closing `journal:` line comes between `done:` and `not launched:`.
 - A journal has to be a regular file, or a link to one. It's opened after the options, the program and the list have been accepted, so a run that's refused for those doesn't create it.
 - Nothing is written to a journal until the first launch. So a disk that's already full gives the warning and exit 1, unless FILE can't even be created.

@@ -27,8 +27,9 @@ pub type Outcome =
   | failed(LogLine)
   | unknown(LogLine)  // Its start broke off.
 
-// `pid` is the user's program, and not its helper. `slow_at` is none once that time has been noted.
-data Running { pid: Int, slow_at: MonotonicTime? }
+// `pid` is the user's program, and not its helper. `slow_at` is none once that time has been noted,
+// and `is_slow` says whether the job was still running then.
+data Running { pid: Int, slow_at: MonotonicTime?, is_slow: Bool = false }
 
 pub type Jobs {
   recipe: Recipe,
@@ -144,6 +145,7 @@ pub fn Jobs.newly_slow(edit self, now: MonotonicTime) -> List<(Job, Int)> {
 
       // While the pool is being filled, jobs end without being reported.
       if @processes.child(job) is some(child) and not Exec.has_ended(child) {
+        process.is_slow = true
         slow.push((job, process.pid))
       }
     }
@@ -151,6 +153,9 @@ pub fn Jobs.newly_slow(edit self, now: MonotonicTime) -> List<(Job, Int)> {
 
   slow
 }
+
+// How many of the jobs that `newly_slow` has returned are still running.
+pub fn Jobs.slow_count(self) -> Size { @running.count((_, process) => process.is_slow) }
 
 // Ends every job, finished or not.
 pub fn Jobs.abort(edit self) { @processes.stop_all() }

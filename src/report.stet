@@ -25,6 +25,7 @@ pub fn plan(state: Tuner) -> LogLine {
     :baseline => "baseline: {kept}"
     :holding(:bounds) => "hold: {kept}, as the bounds allow no other size"
     :holding(:queueing) => "hold: {kept}, as the processors are too crowded to try more"
+    :holding(:slow_jobs) => "hold: {kept}, as slow jobs would fill a smaller pool"
     :trying(size, _) => "try: {workers(size)} in place of {state.kept}"
     :returning(_, _, _) => "return: {kept}, to see whether the load has changed"
   }

@@ -217,6 +217,14 @@ fn Runner.wait(edit self, signals: sockets.SignalQueue) -> unix.SignalKind? {
     or @pool.launched == @pool.total
     or @pool.running >= @tuner.size()
 
+  // Nor is one left waiting for a smaller trial's slow jobs.
+  claim before Jobs.wait(_) {
+    old (not @is_launching() or @tuner.size() >= @tuner.kept or @tuner.size() > @jobs.slow_count())
+  }
+
+  // Jobs can also become slow during a refill, and then it's time to abandon the trial.
+  if @has_more_to_launch() and @tuner.is_stalled_by(@jobs.slow_count()) { return none }
+
   pause = max(min(@next_sample(), @jobs.next_slow_time()) - Clock.monotonic(), 0s)
   (_, received) = tasks.race(() => @jobs.wait(), () => signals.next(wait: pause))
   received
@@ -458,7 +466,7 @@ fn Runner.tune(edit self, now: MonotonicTime) {
   proved require @pool.launched < @pool.total and not @is_draining
 
   // Each phase is timed from its own start, and has a new meter that knows of the running jobs.
-  claim before Tuner.abandon_if_overdue(_, elapsed) { elapsed == now - old @phase_began }
+  claim before Tuner.abandon_if_overdue(_, elapsed, _) { elapsed == now - old @phase_began }
   claim if Tuner.observe called
       or Tuner.abandon_if_failing returned some(_)
       or Tuner.abandon_if_overdue returned some(_) {
@@ -469,11 +477,16 @@ fn Runner.tune(edit self, now: MonotonicTime) {
 
   // A trial is always checked for failures, with all of its jobs, and before it can be measured.
   claim Tuner.abandon_if_failing(_, old @meter.ended) called
-  claim before Tuner.observe(_, _) { Tuner.abandon_if_failing returned none }
+  claim before Tuner.observe(_, _, _) { Tuner.abandon_if_failing returned none }
+
+  // No smaller trial begins or goes on if slow jobs alone would fill it.
+  claim @tuner.size() >= @tuner.kept or @tuner.size() > @jobs.slow_count()
+  claim before Tuner.observe(_, _, slow) { slow == (old @jobs).slow_count() }
+  claim before Tuner.abandon_if_overdue(_, _, slow) { slow == (old @jobs).slow_count() }
 
   // The tuner is given what the meter read, and its verdict and its next step go to the log.
-  claim before Tuner.observe(_, measured) { last Meter.read returned some(measured) }
-  claim after Tuner.observe(_, _) returned some(verdict) {
+  claim before Tuner.observe(_, measured, _) { last Meter.read returned some(measured) }
+  claim after Tuner.observe(_, _, _) returned some(verdict) {
     any report.verdict(worded) returned line { worded == verdict and log(line) called }
   }
 
@@ -485,8 +498,10 @@ fn Runner.tune(edit self, now: MonotonicTime) {
   } else if @meter.read(now, @jobs.unfinished(), @sampler.waits()) is some(measured) {
     log(report.measurement(@tuner.size(), measured))
     @has_logged_refusal = false
-    if @tuner.observe(measured) is some(verdict) { log(report.verdict(verdict)) }
-  } else if @tuner.abandon_if_overdue(now - @phase_began) is some(size) {
+    if @tuner.observe(measured, @jobs.slow_count()) is some(verdict) {
+      log(report.verdict(verdict))
+    }
+  } else if @tuner.abandon_if_overdue(now - @phase_began, @jobs.slow_count()) is some(size) {
     log("abandon: the trial of {size} is taking too long to finish its jobs")
   } else {
     return
@@ -560,14 +575,14 @@ fn Runner.handle_signal(edit self, signal: unix.SignalKind, now: MonotonicTime) 
   claim @tuner.size() <= (old @tuner).size()
 
   // The cap is set or lifted exactly when the user asks while there are photos to launch.
-  claim if (old self).heeds_caps() and signal is :usr1 {
+  claim if (old self).is_launching() and signal is :usr1 {
     @tuner.size() == max(old @tuner.kept / 2, @tuner.policy.min)
       and @tuner.cap == @tuner.size()
       and @has_new_phase(old @meter, now)
   } else {
     @meter == old @meter
       and @phase_began == old @phase_began
-      and if (old self).heeds_caps() and signal is :usr2 {
+      and if (old self).is_launching() and signal is :usr2 {
         @tuner.cap is none and @tuner.phase == old @tuner.phase and @tuner.kept == old @tuner.kept
       } else {
         @tuner == old @tuner
@@ -583,7 +598,7 @@ fn Runner.handle_signal(edit self, signal: unix.SignalKind, now: MonotonicTime) 
 
 fn Runner.has_more_to_launch(self) -> Bool { @pool.has_waiting() and not @is_draining }
 
-spec fn Runner.heeds_caps(self) -> Bool { @pool.launched < @pool.total and not @is_draining }
+spec fn Runner.is_launching(self) -> Bool { @pool.launched < @pool.total and not @is_draining }
 
 fn Runner.cap_pool(edit self, now: MonotonicTime) {
   claim any report.cap(size) returned line { @tuner.cap == size and log(line) called }

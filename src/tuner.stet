@@ -26,7 +26,7 @@ pub type Phase =
   | trying(size: Workers, opening: Measurement)
   | returning(size: Workers, opening: Measurement, during: Measurement)
 
-pub type Obstacle = bounds | queueing
+pub type Obstacle = bounds | queueing | slow_jobs
 
 pub type Verdict = discarded(Trial, Flaw) | accepted(Trial, Choice, has_load_changed: Bool)
 
@@ -93,6 +93,11 @@ pub fn Tuner.size(self) -> Workers {
   if @phase is :trying(size, _) { size } else { @kept }
 }
 
+// Whether this many slow jobs fill a smaller pool that's on trial, so that nothing can be launched.
+pub fn Tuner.is_stalled_by(self, slow_jobs: Size) -> Bool {
+  @size() < @kept and @size() <= slow_jobs
+}
+
 // The largest size that it may keep or try.
 fn Tuner.ceiling(self) -> Int {
   allowed = @cap else @policy.max
@@ -120,7 +125,7 @@ pub fn Tuner.lift_cap(edit self) -> Bool {
 }
 
 // Takes a measurement at the current size. There's a verdict if that completes a trial.
-pub fn Tuner.observe(edit self, measured: Measurement) -> Verdict? {
+pub fn Tuner.observe(edit self, measured: Measurement, slow_jobs: Size = 0) -> Verdict? {
   claim @policy == old @policy and @cap == old @cap
 
   // A ban lasts for just as many measurements as it had left.
@@ -193,10 +198,14 @@ pub fn Tuner.observe(edit self, measured: Measurement) -> Verdict? {
       or any point in old @curve.points { point.size == @kept }
   }
 
+  // A smaller pool is only tried if it has a worker that no slow job holds.
+  claim @size() >= @kept or @size() > slow_jobs
+
   // It goes on experimenting, unless there's no size that it may try.
   claim if @phase is :baseline { @kept != old @kept }
-  claim if @phase is :holding(_) {
-    @kept == @policy.min
+  claim if @phase is :holding(obstacle) {
+    (@kept == @policy.min or @kept - 1 <= slow_jobs)
+      and (obstacle is :slow_jobs) == (@kept > @policy.min)
       and (@kept == @policy.max
         or @cap == @kept
         or (@ban is some(ban) and ban.size == @kept + 1)
@@ -205,10 +214,11 @@ pub fn Tuner.observe(edit self, measured: Measurement) -> Verdict? {
 
   @ban = @ban?.after_measurement()
   match @phase {
-    :baseline | :holding(_) => @phase = @plan(measured)
+    :baseline | :holding(_) => @phase = @plan(measured, slow_jobs)
     :trying(size, opening) => @phase = :returning(size, opening, measured)
     :returning(size, opening, during) => {
-      return @conclude(Trial { baseline_size: @kept, size, opening, during, closing: measured })
+      finished = Trial { baseline_size: @kept, size, opening, during, closing: measured }
+      return @conclude(finished, slow_jobs)
     }
   }
 
@@ -254,21 +264,23 @@ fn is_failing(tried: Tally, baseline: Tally) -> Bool {
   tried.failed >= min_failures and rise * 100 > i128(tried.jobs) * baseline.jobs * max_failure_rise
 }
 
-// Gives up a trial that has gone on too long, and returns its size. Otherwise a few stuck jobs
-// could fill a smaller pool, and hold up the queue for good.
-pub fn Tuner.abandon_if_overdue(edit self, elapsed: Duration) -> Workers? {
+// Gives up a trial that has gone on too long or is stalled, and returns its size. Otherwise a few
+// stuck jobs could fill a smaller pool, and hold up the queue for good.
+pub fn Tuner.abandon_if_overdue(edit self, elapsed: Duration, slow_jobs: Size = 0) -> Workers? {
   claim @policy == old @policy and @cap == old @cap and @kept == old @kept and @curve == old @curve
   claim @ban == old @ban
 
-  // Only a trial that has had ten times its baseline is given up, and the earlier size comes back.
-  claim if old @phase is :trying(size, opening) and elapsed > opening.length * 10 {
+  // Only a trial that has had ten times its baseline is given up, or a smaller one that slow jobs
+  // fill, and the earlier size comes back.
+  claim if old @phase is :trying(size, opening)
+      and (elapsed > opening.length * 10 or (size < old @kept and size <= slow_jobs)) {
     result == size and @size() == @kept
   } else {
     result is none and self == old self
   }
 
   :trying(size, opening) = @phase else return none
-  if elapsed <= opening.length * patience { return none }
+  if elapsed <= opening.length * patience and not @is_stalled_by(slow_jobs) { return none }
   @abandon(size)
   size
 }
@@ -294,14 +306,14 @@ fn Tuner.abandon(edit self, tried: Workers) {
   @phase = :baseline
 }
 
-fn Tuner.conclude(edit self, finished: Trial) -> Verdict {
+fn Tuner.conclude(edit self, finished: Trial, slow_jobs: Size) -> Verdict {
   require @policy.allows(finished.size)
     and finished.size <= @ceiling()
     and finished.baseline_size == @kept
     and finished.size != @kept
 
   if finished.flaw(@policy.drift) is some(flaw) {
-    @phase = @plan(finished.closing)
+    @phase = @plan(finished.closing, slow_jobs)
     return :discarded(finished, flaw)
   }
 
@@ -317,7 +329,7 @@ fn Tuner.conclude(edit self, finished: Trial) -> Verdict {
   choice = @curve.choose(@policy.tolerance)
   if choice.kept.size == @kept {
     @note_miss(finished.size)
-    @phase = @plan(finished.closing)
+    @phase = @plan(finished.closing, slow_jobs)
   } else {
     @direction = if choice.kept.size > @kept { :larger } else { :smaller }
     @misses = 0
@@ -334,7 +346,7 @@ fn Tuner.note_miss(edit self, tried: Workers) {
 }
 
 // Chooses what follows a baseline.
-fn Tuner.plan(self, baseline: Measurement) -> Phase {
+fn Tuner.plan(self, baseline: Measurement, slow_jobs: Size) -> Phase {
   claim if result is :trying(size, _) {
     (size - @kept).abs() <= max(1, @kept / 4)
       and (size < @kept or not @policy.finds_crowded(baseline))
@@ -344,13 +356,16 @@ fn Tuner.plan(self, baseline: Measurement) -> Phase {
   // loses.
   is_crowded = baseline.waits is some(waits) and waits.queueing > @policy.max_queueing
   can_grow = @kept < @ceiling() and not is_crowded
-  can_shrink = @kept > @policy.min
+  floor = max(@policy.min, slow_jobs + 1)
+  can_shrink = @kept > floor
   direction = @direction else suggested_by(baseline.waits)
   step = max(1, @kept / step_divisors[@misses])
   if can_grow and (direction is :larger or not can_shrink) {
     :trying(min(@kept + step, @ceiling()), baseline)
   } else if can_shrink {
-    :trying(max(@kept - step, @policy.min), baseline)
+    :trying(max(@kept - step, floor), baseline)
+  } else if @kept > @policy.min {
+    :holding(:slow_jobs)
   } else {
     :holding(if @kept < @ceiling() { :queueing } else { :bounds })
   }

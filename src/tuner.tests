@@ -284,3 +284,24 @@ test "through any caps and further failures, a size that failed waits 100 measur
     run_on_machine(edit tuner, 100, 1)
   }
 }
+
+test "a smaller trial takes a shorter step if slow jobs would fill it, or else a larger is tried" {
+  (slow_jobs, size) = each((5, 6), (6, 7), (7, 10), (9, 10))
+  var tuner = Tuner(usual, 8)
+  _ = tuner.observe(measured(1000, Waits { queueing: 30, storage: 0 }), slow_jobs)
+  expect tuner.size() == size
+  expect tuner.abandon_if_overdue(0s, size - 1) is none
+  expect (tuner.abandon_if_overdue(0s, size) == size) == (size < 8)
+}
+
+test "slow jobs are the reason to hold only if the bounds allow a smaller pool" {
+  (least, most, obstacle) = each(
+    (1, 2, Obstacle.slow_jobs),
+    (1, 3, Obstacle.slow_jobs),
+    (2, 2, Obstacle.bounds),
+    (2, 3, Obstacle.queueing),
+  )
+  var tuner = Tuner(Policy { ..usual, min: least, max: most }, 2)
+  _ = tuner.observe(measured(1000, Waits { queueing: 51, storage: 0 }), 1)
+  expect tuner.phase == :holding(obstacle)
+}
