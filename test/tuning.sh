@@ -36,3 +36,9 @@ processor=$(sed -n 's/^Cpus_allowed_list:\s*\([0-9]*\).*/\1/p' /proc/self/status
 head -n 24 list | "$PROGRAM" --min 4 --max 8 --start 4 --window 500ms --max-queueing 40 - \
   taskset -c "$processor" sh -c 'timeout 0.5 sh -c "while :; do :; done"; true' 2> log
 grep -q 'hold: 4 workers, as the processors are too crowded' log
+
+# It finds the work just the same in a background process that has outlived the job's first.
+head -n 24 list | "$PROGRAM" --min 4 --max 8 --start 4 --window 500ms --max-queueing 40 - \
+  taskset -c "$processor" sh -c 'timeout 0.5 sh -c "while :; do :; done" &' 2> log
+grep -q 'hold: 4 workers, as the processors are too crowded' log
+if grep try: log; then exit 1; fi
