@@ -1,10 +1,19 @@
+import random
 import system { FakeDisk }
+import unix
 
-with Fs, Disk, FileInfo, FileControl = FakeDisk.new()
+with Fs, Disk, FileInfo, FileControl = FakeDisk.new(), Process = unix.FakeProcess.new()
 
-fn set_thread(pid: Int, id: Int, state: Str, queued: Duration, children: Str = "") {
+fn set_thread(
+  pid: Int,
+  id: Int,
+  state: Str,
+  queued: Duration,
+  children: Str = "",
+  parent: Int = 1,
+) {
   folder = "/proc/{pid}/task/{id}"
-  Fs.files["{folder}/stat"] = concat(["{id} (a) R (b) {state} 1 2 3\n"])
+  Fs.files["{folder}/stat"] = concat(["{id} (a) R (b) {state} {parent} 2 3\n"])
   Fs.files["{folder}/schedstat"] = concat(["999 {queued.micros() * 1000} 7\n"])
   Fs.files["{folder}/children"] = children.bytes
 }
@@ -84,4 +93,40 @@ test "a thread that ends while it's read is left out, and one that can't be read
 
   Fs.denied = [each("/proc/10/task", "/proc/10/task/10/stat")]
   expect read_tree(10) fails io.Error { reason: :denied, .. }
+}
+
+data Listed { pid: Int, parent: Int, state: Text, queued: Duration }
+
+fn set_processes(processes: [Listed]) {
+  for process in processes {
+    Listed { pid, parent, state, queued } = process
+    children = processes.filter(other => other.parent == pid).map(child => "{child.pid} ")
+    set_thread(pid, pid, state, queued, children.join(""), parent)
+  }
+}
+
+test "a job's processes count once each, whichever are orphans, and no others count" (seed: u64) {
+  var rng = random.new(seed), job = List<Listed>()
+  helper = Listed { pid: 9000, parent: Process.pid(), state: "R", queued: 1s }
+  for number in 0..=rng.below(8) {
+    // Its parent is an earlier process of the job, or the helper, which adopts those that have
+    // none.
+    parent = helper.pid + rng.below(number + 1)
+    state = ["Z", "S", "S", "D", "D", "R"][rng.below(6)]
+    job.push(Listed { pid: 9001 + number, parent, state, queued: 10ms * rng.below(100) })
+  }
+
+  // At least one is still alive.
+  job.push(Listed { pid: 9100, parent: helper.pid + rng.below(2), state: "S", queued: 0s })
+  runner = Listed { ..helper, pid: Process.pid(), parent: 0 }
+  set_processes(job + [helper, runner, Listed { ..helper, pid: 9200 }])
+
+  root = Root { pid: 9001, started: Clock.monotonic() }
+  var sampler = Sampler()
+  sampler.sample([root], root.started + 1s)
+  states = job.map(process => copy process.state).join("")
+  expect sampler.waits() == Waits {
+    queueing: job.sum(process => process.queued / 10ms),
+    storage: if states.has('D') and not states.has('R') { 100 } else { 0 },
+  }
 }
