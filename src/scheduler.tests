@@ -1,6 +1,5 @@
 import random
 import system { FakeDisk }
-import unix
 
 with Fs, Disk, FileInfo, FileControl = FakeDisk.new(), Process = unix.FakeProcess.new()
 
@@ -54,7 +53,7 @@ test "there's no reading when no job was seen" {
 test "a file with another layout is reported" {
   set_thread(10, 10, "R", 0s)
   Fs.files["/proc/10/task/10/{each("stat", "schedstat", "children")}"] = ['x']
-  expect read_tree(10) fails Malformed {}
+  expect read_job(10) fails Malformed {}
 }
 
 test "a read that fails is only excused if its thread has gone" {
@@ -89,10 +88,10 @@ test "a thread that ends while it's read is left out, and one that can't be read
   set_thread(10, 10, "R", 0s)
   set_thread(10, 11, "R", 0s)
   Fs.files.swap_remove("/proc/10/task/11/children")
-  expect read_tree(10).map(thread => thread.id) == [10]
+  expect read_job(10).map(thread => thread.id) == [10]
 
   Fs.denied = [each("/proc/10/task", "/proc/10/task/10/stat")]
-  expect read_tree(10) fails io.Error { reason: :denied, .. }
+  expect read_job(10) fails io.Error { reason: :denied, .. }
 }
 
 data Listed { pid: Int, parent: Int, state: Text, queued: Duration }
@@ -129,4 +128,31 @@ test "a job's processes count once each, whichever are orphans, and no others co
     queueing: job.sum(process => process.queued / 10ms),
     storage: if states.has('D') and not states.has('R') { 100 } else { 0 },
   }
+}
+
+test "a process counts once, though it's adopted between two samples or during one" {
+  root = Root { pid: 10, started: Clock.monotonic() }
+  var sampler = Sampler()
+  for turn, (children, adopted) in [("20 ", ""), ("20 ", each("", "20 ")), ("", "20 ")] {
+    set_thread(9, 9, "S", 0s, "10 {adopted}", Process.pid())
+    set_thread(10, 10, "S", 0s, children, 9)
+    set_thread(20, 20, "D", 300ms * (turn + 1))
+    sampler.sample([root], root.started + 1s * (turn + 1))
+  }
+
+  expect sampler.waits() == Waits { queueing: 30, storage: 100 }
+}
+
+test "if a job's helper is killed, the machine's other work isn't taken for the job's" {
+  set_thread(1, 1, "S", 0s, "10 30 ", 0)
+  set_thread(10, 10, "R", 0s)
+  set_thread(30, 30, "R", 1s)
+  expect read_job(10).map(thread => thread.id) == [10]
+}
+
+test "a job isn't watched once all of its processes have ended" {
+  var sampler = Sampler()
+  set_thread(10, 10, "Z", 0s)
+  sampler.sample([Root { pid: 10, started: Clock.monotonic() }], Clock.monotonic() + 1s)
+  expect sampler.waits() is none
 }
