@@ -1535,3 +1535,31 @@ test "whichever jobs hang, a smaller pool is tried only while they leave room in
     expect process.wait_for_exit(1m) == 0 and Exec.signals.is_empty()
   })
 }
+
+test "however rush is held up, signals within half a second abort nothing" (seed: u64) {
+  var rng = random.new(seed)
+  kinds: List<unix.SignalKind> = [:int, :term]
+  (tick, first) = (50ms, 5)
+  signal_ticks = [first, first + 1 + rng.below(9), first + 1 + rng.below(9)]
+  (held_at, held_for, is_frozen) = (rng.below(20), 1 + rng.below(20), rng.below(2) == 0)
+  with_tool(() => {
+    write_readings(0, 1, "S", 0s)
+    Exec.register("prepare", Script { steps: [:sleep(1m)] })
+    process = start_command("--start 2 list prepare")
+    wait(200ms)
+    for now in 0..80 {
+      if now == held_at and is_frozen { main_host().pause(tick * held_for) }
+      if now == held_at and not is_frozen { scenarios.set_disk_fault(:stalled("/proc")) }
+      if now == held_at + held_for { scenarios.set_disk_fault(:ok) }
+      if signal_ticks.has(now) { process.signal(kinds[rng.below(2)]) }
+      wait(tick)
+    }
+
+    expect Exec.signals.is_empty() and process.exit_code() is none
+
+    // A later one still does.
+    process.signal(kinds[rng.below(2)])
+    wait(200ms)
+    expect process.stderr().contains("done: 0 succeeded, 2 failed\n")
+  })
+}
