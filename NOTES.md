@@ -1,7 +1,7 @@
 # Notes
 
 ## Open questions
-None.
+- **Is it right to ignore a second signal whose time isn't known?** Rush can't tell when a signal was sent. If it's held up after its `stopping:` line until past the half second, as by a later log line that blocks, a signal that it then finds may be a quick one or a late one. It's ignored, since rule 16 matters more than an abort that I can ask for again.
 
 ## Rules that must always hold
 1. I never have more jobs running than my maximum, and while photos are waiting the pool is refilled to at least my minimum, unless a start has been refused.
@@ -19,6 +19,7 @@ None.
 13. After the first launch, neither SIGUSR1 nor SIGUSR2 stops the run, counts toward an abort or changes the exit code.
 14. A size whose trial was abandoned for failures isn't tried or kept for the next 100 measurements.
 15. A smaller trial never begins or goes on while slow jobs alone would fill it.
+16. Signals within half a second of the first never abort a job.
 
 ## Other rules
 - The whole list is read before anything runs. Empty lines are skipped, and so is a path that's spelled exactly like an earlier one.
@@ -41,7 +42,7 @@ None.
 - The 100 measurements for which a failing size is banned are `measured:` lines. The size may be tried straight after the hundredth.
 - The record is dropped when an accepted trial's baseline differs from it by more than `--drift`. Otherwise every older result is multiplied by that baseline over the record for the baseline's size. Each new throughput is then averaged with the one on record for its size.
 - A result isn't scaled if that record is 0, or the product would overflow. Either takes `--tolerance 100`, with which the results decide nothing.
-- A second signal to stop is ignored if it's SIGHUP, or comes within half a second of the first. Aborted jobs get SIGTERM, and SIGKILL three seconds later.
+- A second signal to stop is ignored if it's SIGHUP. Aborted jobs get SIGTERM, and SIGKILL three seconds later.
 - A cap is on from when it's logged. It begins a new baseline even if the size stays the same, and the next trial's step and direction are chosen as at the start of a run.
 - A cap counts as a bound in the log, so a pool that's capped at `--min` holds "as the bounds allow no other size".
 - A pool that's too crowded to grow, and that slow jobs keep from shrinking, holds "as slow jobs would fill a smaller pool".

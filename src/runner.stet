@@ -57,12 +57,19 @@ type Runner {
   // Whether it has stopped launching, and only waits for the jobs that are running.
   is_draining: Bool = false,
   interrupted_at: MonotonicTime? = none,
+  // When it dropped the signals that came too soon after the first. Any that's read later aborts.
+  gap_ended_at: MonotonicTime? = none,
   must_abort: Bool = false,
 }
   claim @pool.running <= @pool.capacity == @tuner.policy.max
   claim @pool.total == @items.size
   // A refused item only waits while there's a job to wait for.
   claim if @is_refused { @pool.running > 0 }
+  // Nothing aborts until half a second after the first signal.
+  claim if @must_abort { @gap_ended_at is not none }
+  claim if @gap_ended_at is some(ended) {
+    @interrupted_at is some(first) and ended - first >= 500ms
+  }
   // Rush never ends by SIGUSR1 or SIGUSR2.
   claim @summary.signal is not some(:usr1 | :usr2)
 
@@ -195,6 +202,7 @@ fn Runner.work(edit self, signals: sockets.SignalQueue) {
       return
     }
 
+    @end_gap_if_due(signals, Clock.monotonic())
     @sample_if_due()
     received = @wait(signals)
     now = Clock.monotonic()
@@ -208,8 +216,8 @@ fn Runner.work(edit self, signals: sockets.SignalQueue) {
   }
 }
 
-// Waits until a job has ended or become slow, a sample is due or there's a signal, which it
-// returns.
+// Waits until a job has ended or become slow, a sample is due, the gap after a signal to stop has
+// ended or there's a signal, which it returns.
 fn Runner.wait(edit self, signals: sockets.SignalQueue) -> unix.SignalKind? {
   // No item is left waiting while there's room for it, unless its start was refused.
   proved require @is_draining
@@ -225,7 +233,12 @@ fn Runner.wait(edit self, signals: sockets.SignalQueue) -> unix.SignalKind? {
   // Jobs can also become slow during a refill, and then it's time to abandon the trial.
   if @has_more_to_launch() and @tuner.is_stalled_by(@jobs.slow_count()) { return none }
 
-  pause = max(min(@next_sample(), @jobs.next_slow_time()) - Clock.monotonic(), 0s)
+  var until = min(@next_sample(), @jobs.next_slow_time())
+  if @interrupted_at is some(first) and @gap_ended_at is none {
+    until = min(until, first + min_signal_gap)
+  }
+
+  pause = max(until - Clock.monotonic(), 0s)
   (_, received) = tasks.race(() => @jobs.wait(), () => signals.next(wait: pause))
   received
 }
@@ -612,8 +625,12 @@ fn Runner.cap_pool(edit self, now: MonotonicTime) {
 fn Runner.interrupt(edit self, signal: unix.SignalKind, now: MonotonicTime) {
   proved require signal is not :usr1 and signal is not :usr2
 
-  if @interrupted_at is some(first) {
-    if signal is not :hup and now - first >= min_signal_gap { @must_abort = true }
+  // The gap runs from the first signal, and once it has ended any but SIGHUP aborts.
+  claim @interrupted_at == (old @interrupted_at else now)
+  claim if old @gap_ended_at is not none and signal is not :hup { @must_abort }
+
+  if @interrupted_at is not none {
+    if signal is not :hup and @gap_ended_at is not none { @must_abort = true }
     return
   }
 
@@ -621,6 +638,21 @@ fn Runner.interrupt(edit self, signal: unix.SignalKind, now: MonotonicTime) {
   @summary.signal = signal
   @is_draining = true
   log("stopping: waiting for {@pool.running} running jobs. Signal again to end them")
+}
+
+// A signal doesn't say when it was sent, and rush may have been held up since, as by a full log. So
+// one is only known to be later than the gap if the queue has been emptied after that.
+fn Runner.end_gap_if_due(edit self, signals: sockets.SignalQueue, now: MonotonicTime) {
+  claim if old @gap_ended_at is none and @interrupted_at is some(first) and now - first >= 500ms {
+    @gap_ended_at == now and last sockets.SignalQueue.next returned none
+  } else {
+    @gap_ended_at == old @gap_ended_at and sockets.SignalQueue.next never called
+  }
+
+  first = @interrupted_at else return
+  if @gap_ended_at is not none or now - first < min_signal_gap { return }
+  while signals.next(wait: 0s) is not none {}
+  @gap_ended_at = now
 }
 
 // The first signal stops the launches, and it takes another to end the jobs.
