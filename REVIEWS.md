@@ -1,5 +1,7 @@
 # Reviews
 
+Bugs 1, 2, 4 and 5 have since been fixed, and a trial that makes jobs fail is now abandoned. Bugs 3 and 6 are still open.
+
 ## 2027-01-08, at e8b7a44
 Three bugs, each seen in the built program on four processors. Below, `q` lists the 1 kB files p/1 to p/3000, and `q600` and `q40` are its first lines.
 
