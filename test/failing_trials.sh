@@ -6,26 +6,28 @@ trap '[ $? = 0 ] || grep -v " failed: " log' EXIT
 # run_failing ARGUMENT...
 run_failing() {
   status=0
-  "$PROGRAM" --start 4 --min 4 --window 500ms --max-queueing 100000 "$@" 2> log || status=$?
+  "$PROGRAM" --start 4 --min 4 --max-queueing 100000 "$@" 2> log || status=$?
   [ $status = 1 ]
 }
 
 seq 400 > list
 xargs truncate -s 100000 < list
 
-# The jobs share four licenses, and a fifth fails at once. That's tried only once.
+# The jobs share four licenses, and a fifth fails at once. That's tried only once. Taking a
+# license starts no process, so that failing is far quicker than succeeding even on a busy machine.
 cat > job <<'END'
 echo $1 >> started
+set -o noclobber
 for license in a b c d; do
-  if mkdir $license 2> /dev/null; then
-    sleep .05
-    exec rmdir $license
+  if true 2> /dev/null > $license; then
+    sleep .2
+    exec rm $license
   fi
 done
 exit 1
 END
 seq 200 > half
-run_failing --max 8 half sh job
+run_failing --max 8 --window 2s half sh job
 sort -n started | cmp - half
 failed=$(grep -c ' failed: ' log)
 [ $failed -ge 8 -a $failed -le 20 ]
@@ -34,7 +36,7 @@ failed=$(grep -c ' failed: ' log)
 [ "$(grep -o 'hold: .*' log | uniq)" = 'hold: 4 workers, as the bounds allow no other size' ]
 
 # Half of these fail at any size, which is no fault of the trial.
-run_failing --max 5 --drift 100 list sh -c 'sleep .04; [ $(($1 % 2)) = 0 ]' job
+run_failing --max 5 --window 500ms --drift 100 list sh -c 'sleep .04; [ $(($1 % 2)) = 0 ]' job
 if grep abandon: log; then exit 1; fi
 grep -q 'try: 5 workers in place of 4' log
 grep -q 'return: 4 workers' log
