@@ -1,8 +1,5 @@
 # Notes
 
-## Open questions
-- **Is it right to ignore a second signal whose time isn't known?** Rush can't tell when a signal was sent. If it's held up after its `stopping:` line until past the half second, as by a later log line that blocks, a signal that it then finds may be a quick one or a late one. It's ignored, since rule 16 matters more than an abort that I can ask for again.
-
 ## Rules that must always hold
 1. I never have more jobs running than my maximum, and while photos are waiting the pool is refilled to at least my minimum, unless a start has been refused.
 2. No job is ended to make the pool smaller, or for being slow.
@@ -42,7 +39,7 @@
 - The 100 measurements for which a failing size is banned are `measured:` lines. The size may be tried straight after the hundredth.
 - The record is dropped when an accepted trial's baseline differs from it by more than `--drift`. Otherwise every older result is multiplied by that baseline over the record for the baseline's size. Each new throughput is then averaged with the one on record for its size.
 - A result isn't scaled if that record is 0, or the product would overflow. Either takes `--tolerance 100`, with which the results decide nothing.
-- A second signal to stop is ignored if it's SIGHUP. Aborted jobs get SIGTERM, and SIGKILL three seconds later.
+- A second signal to stop is ignored if it's SIGHUP, or if rush was held up and can't tell whether it came within the half second. Aborted jobs get SIGTERM, and SIGKILL three seconds later.
 - A cap is on from when it's logged. It begins a new baseline even if the size stays the same, and the next trial's step and direction are chosen as at the start of a run.
 - A cap counts as a bound in the log, so a pool that's capped at `--min` holds "as the bounds allow no other size".
 - A pool that's too crowded to grow, and that slow jobs keep from shrinking, holds "as slow jobs would fill a smaller pool".
@@ -50,7 +47,7 @@
 - A journal has to be a regular file, or a link to one. It's opened after the options, the program and the list have been accepted, so a run that's refused for those doesn't create it.
 - Nothing is written to a journal until the first launch. So a disk that's already full gives the warning and exit 1, unless FILE can't even be created.
 - A journal with a damaged record is refused, since skipping the record could launch its photo again. One that's cut short, even in its heading, is read up to the cut.
-- A journal that's moved, removed or changed by something else during a run counts as one that can't be written.
+- A journal that's moved, removed or replaced during a run, or whose length is changed by something else, counts as one that can't be written. One that's written over in place goes unnoticed until it's next read.
 - After a failed write, rush still tries to record how the running jobs end. A photo stays unfinished if its end can't be recorded, or if its start was refused and the disk won't let its record be removed, which takes no space.
 - `--show` accepts the tuning options, and ignores them. It exits 2 if the list is refused, and doesn't exit 0 if its output is lost.
 - A run waits up to 200 ms for a journal that's in use before it's refused, since a killed run's lock can linger for a moment.
