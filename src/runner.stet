@@ -11,6 +11,7 @@ import ./queue { Item }
 import ./report { log }
 import ./scheduler { Sampler }
 import ./states { State }
+import ./stop { Stop }
 import ./tuner { Policy, Tuner }
 
 pub data Tuning { policy: Policy, start: Workers, window: Duration }
@@ -32,10 +33,6 @@ const min_sample_pause = 20ms
 // A job is logged as slow once it has run for this many times --window.
 const slow_job_windows = 10
 
-// timeout(1) sends its signal twice at once, and a terminal that closes may repeat SIGHUP. Neither
-// is the user insisting.
-const min_signal_gap = 500ms
-
 type Runner {
   items: List<Item>,
   window: Duration,
@@ -56,22 +53,12 @@ type Runner {
   has_logged_refusal: Bool = false,
   // Whether it has stopped launching, and only waits for the jobs that are running.
   is_draining: Bool = false,
-  interrupted_at: MonotonicTime? = none,
-  // When it dropped the signals that came too soon after the first. Any that's read later aborts.
-  gap_ended_at: MonotonicTime? = none,
-  must_abort: Bool = false,
+  stop: Stop = Stop(),
 }
   claim @pool.running <= @pool.capacity == @tuner.policy.max
   claim @pool.total == @items.size
   // A refused item only waits while there's a job to wait for.
   claim if @is_refused { @pool.running > 0 }
-  // Nothing aborts until half a second after the first signal.
-  claim if @must_abort { @gap_ended_at is not none }
-  claim if @gap_ended_at is some(ended) {
-    @interrupted_at is some(first) and ended - first >= 500ms
-  }
-  // Rush never ends by SIGUSR1 or SIGUSR2.
-  claim @summary.signal is not some(:usr1 | :usr2)
 
 // A refused start isn't a launch.
 spec fn launches() -> Int {
@@ -82,6 +69,11 @@ spec fn has_write_failed() -> Bool { Journal.record failed or Journal.take_back 
 
 spec fn is_recorded(item: Item) -> Bool {
   last Journal.record(_, name, state) returned _ and name == item.name and state is :unfinished
+}
+
+// Each step toward an abort takes a signal of its own.
+spec fn Runner.stops_only_as_asked(self, earlier: Runner) -> Bool {
+  @stop.signals_needed() <= earlier.stop.signals_needed() + Runner.interrupt.calls.size
 }
 
 pub fn run(
@@ -139,11 +131,12 @@ pub fn run(
     // A signal that's sent in answer to this line has to reach the queue that's read.
     log(report.plan(runner.tuner))
     runner.work(signals)
-    if runner.must_abort { runner.abort() }
+    if runner.stop.must_abort() { runner.abort() }
   })
 
   journal = runner.journal.take()
-  Summary { ..runner.summary, resume_at: runner.items.get(runner.pool.launched)?.line }
+  resume_at = runner.items.get(runner.pool.launched)?.line
+  Summary { ..runner.summary, resume_at, signal: runner.stop.signal() }
 }
 
 fn Runner.work(edit self, signals: sockets.SignalQueue) {
@@ -152,7 +145,7 @@ fn Runner.work(edit self, signals: sockets.SignalQueue) {
   claim launches() == @pool.launched - old @pool.launched
   claim before Jobs.launch(_, item, _) { (old @items).get(old @pool.launched + launches()) == item }
 
-  claim @is_draining or @must_abort or @pool.launched == @items.size
+  claim @is_draining or @stop.must_abort() or @pool.launched == @items.size
   claim not @is_draining
     or old @is_draining
     or Runner.interrupt called
@@ -164,8 +157,8 @@ fn Runner.work(edit self, signals: sockets.SignalQueue) {
 
   // It waits for every job, unless the user has insisted.
   claim Jobs.abort never called
-  claim @must_abort or @pool.running == 0
-  claim @stop_requests() <= (old self).stop_requests() + Runner.interrupt.calls.size
+  claim @stop.must_abort() or @pool.running == 0
+  claim @stops_only_as_asked(old self)
 
   // The count of running jobs goes down only for a job that was reported to have ended.
   claim @pool.running == old @pool.running + launches() - Runner.finish.calls.size
@@ -184,13 +177,11 @@ fn Runner.work(edit self, signals: sockets.SignalQueue) {
 
   // One reading of the clock ends a job and starts the next, so that launching counts as work.
   var now = Clock.monotonic()
-  while not @must_abort {
+  while not @stop.must_abort() {
     invariant @pool.launched == old @pool.launched + launches()
     invariant @is_draining or not has_write_failed()
     invariant (@journal is none) == (old @journal is none)
-
-    // Each step toward an abort takes a signal of its own.
-    invariant @stop_requests() <= (old self).stop_requests() + Runner.interrupt.calls.size
+    invariant @stops_only_as_asked(old self)
 
     @refill(signals, now)
     if @pool.running == 0 {
@@ -210,7 +201,7 @@ fn Runner.work(edit self, signals: sockets.SignalQueue) {
     @note_slow_jobs(now)
 
     // Jobs that end or are slow bring no abort nearer.
-    prove @stop_requests() <= (old self).stop_requests() + Runner.interrupt.calls.size
+    prove @stops_only_as_asked(old self)
     if received is some(signal) { @handle_signal(signal, now) }
     if @has_more_to_launch() { @tune(now) }
   }
@@ -233,11 +224,7 @@ fn Runner.wait(edit self, signals: sockets.SignalQueue) -> unix.SignalKind? {
   // Jobs can also become slow during a refill, and then it's time to abandon the trial.
   if @has_more_to_launch() and @tuner.is_stalled_by(@jobs.slow_count()) { return none }
 
-  var until = min(@next_sample(), @jobs.next_slow_time())
-  if @interrupted_at is some(first) and @gap_ended_at is none {
-    until = min(until, first + min_signal_gap)
-  }
-
+  until = min(min(@next_sample(), @jobs.next_slow_time()), @stop.gap_due())
   pause = max(until - Clock.monotonic(), 0s)
   (_, received) = tasks.race(() => @jobs.wait(), () => signals.next(wait: pause))
   received
@@ -289,7 +276,7 @@ fn Runner.refill(edit self, signals: sockets.SignalQueue, now: MonotonicTime) {
     or not @pool.has_waiting()
     or @pool.running >= @tuner.size() >= @tuner.policy.min
   claim @pool.running == old @pool.running + launches()
-  claim @stop_requests() <= (old self).stop_requests() + Runner.interrupt.calls.size
+  claim @stops_only_as_asked(old self)
   claim @items == old @items and @pool.launched >= old @pool.launched
   claim launches() == @pool.launched - old @pool.launched
   claim before Jobs.launch(_, item, _) { (old @items).get(old @pool.launched + launches()) == item }
@@ -568,7 +555,7 @@ fn Runner.handle_unread(edit self, signals: sockets.SignalQueue) {
   // No request to stop is left unread behind another signal.
   claim last sockets.SignalQueue.next returned none
   claim @is_draining == old @is_draining or (@is_draining and Runner.interrupt called)
-  claim @stop_requests() <= (old self).stop_requests() + Runner.interrupt.calls.size
+  claim @stops_only_as_asked(old self)
 
   while signals.next(wait: 0s) is some(signal) { @handle_signal(signal, Clock.monotonic()) }
 }
@@ -577,9 +564,9 @@ fn Runner.handle_signal(edit self, signal: unix.SignalKind, now: MonotonicTime) 
   // Every signal but these two is a request to stop.
   claim Runner.interrupt.calls.size == if signal is :usr1 | :usr2 { 0 } else { 1 }
   claim before Runner.interrupt(_, passed, _) { passed == signal }
-  claim @stop_requests() <= (old self).stop_requests() + Runner.interrupt.calls.size
+  claim @stops_only_as_asked(old self)
   claim if signal is :usr1 | :usr2 {
-    @is_draining == old @is_draining and @summary == old @summary
+    @is_draining == old @is_draining and @summary == old @summary and @stop == old @stop
   } else {
     @is_draining or not old @is_draining
   }
@@ -624,18 +611,9 @@ fn Runner.cap_pool(edit self, now: MonotonicTime) {
 
 fn Runner.interrupt(edit self, signal: unix.SignalKind, now: MonotonicTime) {
   proved require signal is not :usr1 and signal is not :usr2
+  claim @stop.has_heard(old @stop, signal, now)
 
-  // The gap runs from the first signal, and once it has ended any but SIGHUP aborts.
-  claim @interrupted_at == (old @interrupted_at else now)
-  claim if old @gap_ended_at is not none and signal is not :hup { @must_abort }
-
-  if @interrupted_at is not none {
-    if signal is not :hup and @gap_ended_at is not none { @must_abort = true }
-    return
-  }
-
-  @interrupted_at = now
-  @summary.signal = signal
+  if not @stop.request(signal, now) { return }
   @is_draining = true
   log("stopping: waiting for {@pool.running} running jobs. Signal again to end them")
 }
@@ -643,21 +621,14 @@ fn Runner.interrupt(edit self, signal: unix.SignalKind, now: MonotonicTime) {
 // A signal doesn't say when it was sent, and rush may have been held up since, as by a full log. So
 // one is only known to be later than the gap if the queue has been emptied after that.
 fn Runner.end_gap_if_due(edit self, signals: sockets.SignalQueue, now: MonotonicTime) {
-  claim if old @gap_ended_at is none and @interrupted_at is some(first) and now - first >= 500ms {
-    @gap_ended_at == now and last sockets.SignalQueue.next returned none
+  claim if old @stop.stage is :in_gap(first) and now - first.at >= 500ms {
+    @stop.stage == :past_gap(first, now) and last sockets.SignalQueue.next returned none
   } else {
-    @gap_ended_at == old @gap_ended_at and sockets.SignalQueue.next never called
+    @stop == old @stop and sockets.SignalQueue.next never called
   }
 
-  first = @interrupted_at else return
-  if @gap_ended_at is not none or now - first < min_signal_gap { return }
+  if not @stop.end_gap_if_due(now) { return }
   while signals.next(wait: 0s) is not none {}
-  @gap_ended_at = now
-}
-
-// The first signal stops the launches, and it takes another to end the jobs.
-spec fn Runner.stop_requests(self) -> Int {
-  if @must_abort { 2 } else if @interrupted_at is not none { 1 } else { 0 }
 }
 
 fn Runner.abort(edit self) {
