@@ -9,7 +9,7 @@ import ./meter { Meter }
 import ./pool { Pool, Workers }
 import ./queue { Item }
 import ./report { log }
-import ./scheduler { Sampler }
+import ./sampling { PacedSampler }
 import ./states { State }
 import ./stop { Stop }
 import ./tuner { Policy, Tuner }
@@ -25,11 +25,6 @@ pub data Summary {
   has_journal_failed: Bool = false,
 }
 
-// The pause after a sample of /proc is this many times as long as the sample took, or the minimum.
-// So sampling takes at most 2% of one processor, besides the one sample that each window is owed.
-const sample_pause_factor = 50
-const min_sample_pause = 20ms
-
 // A job is logged as slow once it has run for this many times --window.
 const slow_job_windows = 10
 
@@ -42,10 +37,7 @@ type Runner {
   tuner: Tuner,
   phase_began: MonotonicTime,
   meter: Meter,
-  sampler: Sampler,
-  last_sample: MonotonicTime = MonotonicTime.distant_past(),
-  sample_pause_ends: MonotonicTime = MonotonicTime.distant_past(),
-  has_sampling_failed: Bool = false,
+  sampler: PacedSampler = PacedSampler(),
   summary: Summary = Summary {},
   // Whether a start has been refused since a job last ended.
   is_refused: Bool = false,
@@ -120,7 +112,6 @@ pub fn run(
     tuner: Tuner(tuning.policy, tuning.start),
     phase_began: Clock.monotonic(),
     meter: Meter(tuning.start, 0, tuning.window),
-    sampler: Sampler(),
   }
 
   // This queue is never read or released. Without it, one of these that came after the last job
@@ -194,7 +185,7 @@ fn Runner.work(edit self, signals: sockets.SignalQueue) {
     }
 
     @end_gap_if_due(signals, Clock.monotonic())
-    @sample_if_due()
+    @sampler.sample_if_due(@jobs, @meter.midpoint())
     received = @wait(signals)
     now = Clock.monotonic()
     @finish_ended(now)
@@ -224,7 +215,8 @@ fn Runner.wait(edit self, signals: sockets.SignalQueue) -> unix.SignalKind? {
   // Jobs can also become slow during a refill, and then it's time to abandon the trial.
   if @has_more_to_launch() and @tuner.is_stalled_by(@jobs.slow_count()) { return none }
 
-  until = min(min(@next_sample(), @jobs.next_slow_time()), @stop.gap_due())
+  next_sample = @sampler.next_due(@meter.midpoint())
+  until = min(next_sample, min(@jobs.next_slow_time(), @stop.gap_due()))
   pause = max(until - Clock.monotonic(), 0s)
   (_, received) = tasks.race(() => @jobs.wait(), () => signals.next(wait: pause))
   received
@@ -526,29 +518,6 @@ spec fn Runner.has_new_phase(self, earlier: Meter, now: MonotonicTime) -> Bool {
     } else {
       @meter == Meter(@tuner.size(), @pool.running, @window, @jobs.lines_not_slow())
     }
-}
-
-// On a crowded machine the runner queues too, so a pause can outlast several windows. Each window
-// gets a sample at its midpoint all the same, or the crowding would go unseen.
-fn Runner.next_sample(self) -> MonotonicTime {
-  if @meter.midpoint() is some(midpoint) and @last_sample < midpoint {
-    min(@sample_pause_ends, midpoint)
-  } else {
-    @sample_pause_ends
-  }
-}
-
-fn Runner.sample_if_due(edit self) {
-  began = Clock.monotonic()
-  if began < @next_sample() { return }
-  _ = @sampler.sample(@jobs.roots(), began) catch e {
-    if not @has_sampling_failed { log("warning: some scheduler readings will be missing: {e}") }
-    @has_sampling_failed = true
-  }
-
-  ended = Clock.monotonic()
-  @last_sample = began
-  @sample_pause_ends = ended + max(min_sample_pause, (ended - began) * sample_pause_factor)
 }
 
 fn Runner.handle_unread(edit self, signals: sockets.SignalQueue) {
