@@ -63,6 +63,15 @@ spec fn is_recorded(item: Item) -> Bool {
   last Journal.record(_, name, state) returned _ and name == item.name and state is :unfinished
 }
 
+// The only reasons to leave any item out.
+spec fn has_cause_to_drain() -> Bool {
+  Runner.interrupt called or Jobs.launch returned :refused(_) | :uncertain or has_write_failed()
+}
+
+spec fn Runner.keeps_journal(self, earlier: Runner) -> Bool {
+  (@journal is none) == (earlier.journal is none)
+}
+
 // Each step toward an abort takes a signal of its own.
 spec fn Runner.stops_only_as_asked(self, earlier: Runner) -> Bool {
   @stop.signals_needed() <= earlier.stop.signals_needed() + Runner.interrupt.calls.size
@@ -80,10 +89,7 @@ pub fn run(
 
   // Only a signal, a job that can't start or a journal that can't be written leaves any out, and
   // only a second signal ends any.
-  claim result.resume_at is none
-    or Runner.interrupt called
-    or Jobs.launch returned :refused(_) | :uncertain
-    or has_write_failed()
+  claim result.resume_at is none or has_cause_to_drain()
   claim before Jobs.abort(_) { Runner.interrupt.calls.size >= 2 }
   claim result.signal is not some(:usr1 | :usr2)
 
@@ -137,11 +143,7 @@ fn Runner.work(edit self, signals: sockets.SignalQueue) {
   claim before Jobs.launch(_, item, _) { (old @items).get(old @pool.launched + launches()) == item }
 
   claim @is_draining or @stop.must_abort() or @pool.launched == @items.size
-  claim not @is_draining
-    or old @is_draining
-    or Runner.interrupt called
-    or Jobs.launch returned :refused(_) | :uncertain
-    or has_write_failed()
+  claim not @is_draining or old @is_draining or has_cause_to_drain()
 
   claim before Jobs.launch(_, item, _) { old @journal is none or is_recorded(item) }
   claim before Jobs.launch(_, _, _) { not has_write_failed() }
@@ -171,7 +173,7 @@ fn Runner.work(edit self, signals: sockets.SignalQueue) {
   while not @stop.must_abort() {
     invariant @pool.launched == old @pool.launched + launches()
     invariant @is_draining or not has_write_failed()
-    invariant (@journal is none) == (old @journal is none)
+    invariant @keeps_journal(old self)
     invariant @stops_only_as_asked(old self)
 
     @refill(signals, now)
@@ -243,18 +245,14 @@ fn Runner.refill(edit self, signals: sockets.SignalQueue, now: MonotonicTime) {
 
   // It doesn't give up a trial, or the run, without cause.
   claim before Runner.note_refusal(_, _, _, _) { last Jobs.launch returned :refused(_) }
-  claim not @is_draining
-    or old @is_draining
-    or Runner.interrupt called
-    or Jobs.launch returned :refused(_) | :uncertain
-    or has_write_failed()
+  claim not @is_draining or old @is_draining or has_cause_to_drain()
 
   // A photo is recorded as unfinished before it's launched, and as nothing else.
   claim before Jobs.launch(_, item, _) { old @journal is none or is_recorded(item) }
   claim before Jobs.launch(_, _, _) { not has_write_failed() }
   claim before Runner.record(_, _, state) { state is :unfinished }
   claim if old @is_draining or has_write_failed() { @is_draining }
-  claim (@journal is none) == (old @journal is none)
+  claim @keeps_journal(old self)
 
   // It checks for a signal before each launch, and only launches if there was none.
   claim before Jobs.launch(_, _, _) {
@@ -324,7 +322,7 @@ fn Runner.note_refusal(edit self, item: Item, reason: LogLine, now: MonotonicTim
 
   // The record of the launch is taken back.
   claim Journal.take_back.calls.size == if old @journal is none { 0 } else { 1 }
-  claim (@journal is none) == (old @journal is none)
+  claim @keeps_journal(old self)
 
   // No trial of a larger pool goes on, and a change of plan is logged and measured afresh.
   claim @tuner.size() <= @tuner.kept == old @tuner.kept and @tuner.cap == old @tuner.cap
@@ -355,7 +353,7 @@ fn Runner.note_refusal(edit self, item: Item, reason: LogLine, now: MonotonicTim
 fn Runner.finish_ended(edit self, now: MonotonicTime) {
   claim @pool.running == old @pool.running - Runner.finish.calls.size
   claim @is_draining == (old @is_draining or has_write_failed())
-  claim (@journal is none) == (old @journal is none)
+  claim @keeps_journal(old self)
   claim before Runner.finish(_, job, outcome, _) {
     last Jobs.next_ended returned some((ended, how)) and ended == job and how == outcome
   }
@@ -385,7 +383,7 @@ fn Runner.finish(edit self, job: Job, outcome: Outcome, now: MonotonicTime) {
       and state is not :waiting
   }
 
-  claim (@journal is none) == (old @journal is none)
+  claim @keeps_journal(old self)
   claim @is_draining == (old @is_draining or has_write_failed())
 
   // A refused start gets another try.
@@ -418,7 +416,7 @@ fn Runner.record(edit self, item: Item, state: State) -> Bool {
     last Journal.record(_, name, written) returned _ and name == item.name and written == state
   }
 
-  claim (@journal is none) == (old @journal is none)
+  claim @keeps_journal(old self)
   claim result == not has_write_failed()
   claim @is_draining == (old @is_draining or not result)
 
