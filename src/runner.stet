@@ -63,6 +63,10 @@ spec fn is_recorded(item: Item) -> Bool {
   last Journal.record(_, name, state) returned _ and name == item.name and state is :unfinished
 }
 
+spec fn was_just_received(signal: unix.SignalKind) -> Bool {
+  last sockets.SignalQueue.next returned some(signal)
+}
+
 // The only reasons to leave any item out.
 spec fn has_cause_to_drain() -> Bool {
   Runner.interrupt called or Jobs.launch returned :refused(_) | :uncertain or has_write_failed()
@@ -75,6 +79,17 @@ spec fn Runner.keeps_journal(self, earlier: Runner) -> Bool {
 // Each step toward an abort takes a signal of its own.
 spec fn Runner.stops_only_as_asked(self, earlier: Runner) -> Bool {
   @stop.signals_needed() <= earlier.stop.signals_needed() + Runner.interrupt.calls.size
+}
+
+// What holds across any stretch of the event loop.
+spec fn Runner.follows_from(self, earlier: Runner) -> Bool {
+  @items == earlier.items
+    and @pool.launched == earlier.pool.launched + launches()
+    and @pool.launched >= earlier.pool.launched
+    and (not @is_draining or earlier.is_draining or has_cause_to_drain())
+    and (@is_draining or not has_write_failed())
+    and @keeps_journal(earlier)
+    and @stops_only_as_asked(earlier)
 }
 
 pub fn run(
@@ -97,8 +112,15 @@ pub fn run(
   claim before Jobs.launch(_, item, _) { old journal is none or is_recorded(item) }
   claim before Jobs.launch(_, _, _) { not has_write_failed() }
 
-  // Only a launch, a refusal and a job's end change the journal.
-  claim never uses Runner.record except [Runner.refill, Runner.finish]
+  // It only stops, or changes the cap, for a signal that it has received.
+  claim before Runner.interrupt(_, signal, _) { was_just_received(signal) }
+  claim before Runner.handle_signal(_, signal, _) { was_just_received(signal) }
+
+  // Only `refill` launches, and only a launch, a refusal and a job's end change the journal.
+  claim never uses Jobs.launch except [Runner.launch_next]
+  claim never uses Runner.launch_next except [Runner.refill]
+  claim never uses Runner.note_refusal except [Runner.launch_next]
+  claim never uses Runner.record except [Runner.launch_next, Runner.finish]
   claim never uses Runner.finish except [Runner.finish_ended]
 
   // Only `tune`, `note_refusal` and `handle_signal` decide anything.
@@ -136,53 +158,22 @@ pub fn run(
   Summary { ..runner.summary, resume_at, signal: runner.stop.signal() }
 }
 
+// Launches the items and waits for every job, unless the user insists on stopping.
 fn Runner.work(edit self, signals: sockets.SignalQueue) {
-  // The items are launched in order, each once, and all of them unless the run is stopped.
-  claim @items == old @items and @pool.launched >= old @pool.launched
-  claim launches() == @pool.launched - old @pool.launched
-  claim before Jobs.launch(_, item, _) { (old @items).get(old @pool.launched + launches()) == item }
-
-  claim @is_draining or @stop.must_abort() or @pool.launched == @items.size
-  claim not @is_draining or old @is_draining or has_cause_to_drain()
-
-  claim before Jobs.launch(_, item, _) { old @journal is none or is_recorded(item) }
-  claim before Jobs.launch(_, _, _) { not has_write_failed() }
-
-  // It waits for every job, unless the user has insisted.
-  claim Jobs.abort never called
-  claim @stop.must_abort() or @pool.running == 0
-  claim @stops_only_as_asked(old self)
-
-  // The count of running jobs goes down only for a job that was reported to have ended.
+  claim @stop.must_abort() or (@pool.running == 0 and not @is_launching())
   claim @pool.running == old @pool.running + launches() - Runner.finish.calls.size
-  claim before Runner.finish(_, job, outcome, _) {
-    last Jobs.next_ended returned some((ended, how)) and ended == job and how == outcome
-  }
-
-  // It only stops, or changes the cap, for a signal that it has received.
-  claim before Runner.interrupt(_, signal, _) {
-    last sockets.SignalQueue.next returned some(signal)
-  }
-
-  claim before Runner.handle_signal(_, signal, _) {
-    last sockets.SignalQueue.next returned some(signal)
-  }
+  claim Jobs.abort never called
+  claim @follows_from(old self)
 
   // One reading of the clock ends a job and starts the next, so that launching counts as work.
   var now = Clock.monotonic()
   while not @stop.must_abort() {
-    invariant @pool.launched == old @pool.launched + launches()
-    invariant @is_draining or not has_write_failed()
-    invariant @keeps_journal(old self)
-    invariant @stops_only_as_asked(old self)
+    invariant @follows_from(old self)
 
     @refill(signals, now)
     if @pool.running == 0 {
       // Signals may have come during a refused start, and there's no wait left to read them.
       @handle_unread(signals)
-
-      // A refill only leaves the pool empty if there's nothing more to launch.
-      prove @is_draining or @pool.launched == @items.size
       return
     }
 
@@ -192,9 +183,6 @@ fn Runner.work(edit self, signals: sockets.SignalQueue) {
     now = Clock.monotonic()
     @finish_ended(now)
     @note_slow_jobs(now)
-
-    // Jobs that end or are slow bring no abort nearer.
-    prove @stops_only_as_asked(old self)
     if received is some(signal) { @handle_signal(signal, now) }
     if @has_more_to_launch() { @tune(now) }
   }
@@ -203,13 +191,9 @@ fn Runner.work(edit self, signals: sockets.SignalQueue) {
 // Waits until a job has ended or become slow, a sample is due, the gap after a signal to stop has
 // ended or there's a signal, which it returns.
 fn Runner.wait(edit self, signals: sockets.SignalQueue) -> unix.SignalKind? {
-  // No item is left waiting while there's room for it, unless its start was refused.
-  proved require @is_draining
-    or @is_refused
-    or @pool.launched == @pool.total
-    or @pool.running >= @tuner.size()
+  proved require @is_filled()
 
-  // Nor is one left waiting for a smaller trial's slow jobs.
+  // No item is left waiting for a smaller trial's slow jobs.
   claim before Jobs.wait(_) {
     old (not @is_launching() or @tuner.size() >= @tuner.kept or @tuner.size() > @jobs.slow_count())
   }
@@ -224,89 +208,99 @@ fn Runner.wait(edit self, signals: sockets.SignalQueue) -> unix.SignalKind? {
   received
 }
 
+// Launches items until the pool is full, or something stops that.
 fn Runner.refill(edit self, signals: sockets.SignalQueue, now: MonotonicTime) {
+  claim @is_filled()
+  claim @pool.running == old @pool.running + launches()
+  claim @follows_from(old self)
+
   // A pool that's too large isn't added to, and nor is one that's stopping.
   claim @pool.running <= max(old @pool.running, (old @tuner).size())
-  claim if old @is_draining { Jobs.launch never called }
+  claim if old @is_draining { @is_draining and Jobs.launch never called }
+
+  // A refused start isn't tried again until a job has ended, and only stops the run if none can.
+  claim before Jobs.launch(_, _, _) { not old @is_refused and not was_refused() }
+  claim if was_refused() { @drains_only_if_stuck() } else { @is_refused == old @is_refused }
+
+  claim before Jobs.launch(_, item, _) {
+    (old self).may_launch(item) and has_just_found_no_signal()
+  }
+
+  while not @is_draining and not @is_refused {
+    // The bound is the size on entry, since a cap may lower it.
+    invariant @pool.running <= max(old @pool.running, (old @tuner).size())
+    invariant @tuner.size() <= (old @tuner).size()
+    invariant not was_refused() and not has_write_failed() and @is_refused == old @is_refused
+
+    // Filling a wide pool can take seconds.
+    if signals.next(wait: 0s) is some(signal) {
+      @handle_signal(signal, Clock.monotonic())
+    } else if not @launch_next(now) {
+      return
+    }
+  }
+}
+
+// No item is left waiting while there's room for it, unless its start was refused.
+spec fn Runner.is_filled(self) -> Bool {
+  not @is_launching() or @is_refused or @pool.running >= @tuner.size() >= @tuner.policy.min
+}
+
+spec fn was_refused() -> Bool { Jobs.launch returned :refused(_) }
+
+// After a refusal, the run stops exactly if no job is left to end or the journal can't be written.
+spec fn Runner.drains_only_if_stuck(self) -> Bool {
+  @is_draining == (@pool.running == 0 or has_write_failed())
+}
+
+// It's this item's turn, it has been recorded if there's a journal, and no write has failed.
+spec fn Runner.may_launch(self, item: Item) -> Bool {
+  @items.get(@pool.launched + launches()) == item
+    and (@journal is none or is_recorded(item))
+    and not has_write_failed()
+}
+
+// Each launch has its own check for a signal, which found none.
+spec fn has_just_found_no_signal() -> Bool {
+  sockets.SignalQueue.next.calls.size > Jobs.launch.calls.size
+    and last sockets.SignalQueue.next returned none
+}
+
+// Launches the first item that's waiting, if there's room. Returns whether to go on to another.
+fn Runner.launch_next(edit self, now: MonotonicTime) -> Bool {
+  proved require not @is_draining and not @is_refused
+
+  claim before Jobs.launch(_, item, _) { (old self).may_launch(item) }
 
   // No launch takes the count above the size or the cap of that moment.
   claim before Jobs.launch(_, _, _) {
     last Runner.record(runner, _, _) returned true and runner.is_within_size_and_cap()
   }
 
-  // A refused start isn't tried again until a job has ended, and only stops the run if none can.
-  claim before Jobs.launch(_, _, _) {
-    not old @is_refused and Jobs.launch never returned :refused(_)
-  }
-
-  claim if Jobs.launch returned :refused(_) {
-    @is_draining == (@pool.running == 0 or has_write_failed())
-  }
-
-  // It doesn't give up a trial, or the run, without cause.
-  claim before Runner.note_refusal(_, _, _, _) { last Jobs.launch returned :refused(_) }
-  claim not @is_draining or old @is_draining or has_cause_to_drain()
-
-  // A photo is recorded as unfinished before it's launched, and as nothing else.
-  claim before Jobs.launch(_, item, _) { old @journal is none or is_recorded(item) }
-  claim before Jobs.launch(_, _, _) { not has_write_failed() }
+  // An item is recorded as unfinished, and as nothing else. That's only taken back for a refusal.
   claim before Runner.record(_, _, state) { state is :unfinished }
-  claim if old @is_draining or has_write_failed() { @is_draining }
-  claim @keeps_journal(old self)
+  claim before Runner.note_refusal(_, _, _, _) { last Jobs.launch returned :refused(_) }
 
-  // It checks for a signal before each launch, and only launches if there was none.
-  claim before Jobs.launch(_, _, _) {
-    sockets.SignalQueue.next.calls.size > Jobs.launch.calls.size
-      and last sockets.SignalQueue.next returned none
+  position = @pool.admit(@tuner.size()) else return false
+
+  // The record comes first, or a kill could leave an item that had run as waiting.
+  if not @record(@items[position], :unfinished) {
+    @pool.put_back()
+    return false
   }
 
-  claim not @is_refused or old @is_refused or Jobs.launch returned :refused(_)
-  claim @is_draining
-    or @is_refused
-    or not @pool.has_waiting()
-    or @pool.running >= @tuner.size() >= @tuner.policy.min
-  claim @pool.running == old @pool.running + launches()
-  claim @stops_only_as_asked(old self)
-  claim @items == old @items and @pool.launched >= old @pool.launched
-  claim launches() == @pool.launched - old @pool.launched
-  claim before Jobs.launch(_, item, _) { (old @items).get(old @pool.launched + launches()) == item }
-
-  while not @is_draining and not @is_refused {
-    // The bound is the size on entry, since a refusal may abandon a trial, and a cap may lower it.
-    invariant @pool.running <= max(old @pool.running, (old @tuner).size())
-    invariant if Jobs.launch returned :refused(_) {
-      @is_draining == (@pool.running == 0 or has_write_failed())
-        and @is_refused == (@pool.running > 0)
-    } else {
-      @is_refused == old @is_refused
-        and @tuner.size() <= (old @tuner).size()
-        and not has_write_failed()
-    }
-
-    // Filling a wide pool can take seconds.
-    if signals.next(wait: 0s) is some(signal) {
-      @handle_signal(signal, Clock.monotonic())
-      continue
-    }
-
-    position = @pool.admit(@tuner.size()) else return
-
-    // The record comes first, or a kill could leave a photo that had run as waiting.
-    if not @record(@items[position], :unfinished) {
+  launch = @jobs.launch(@items[position], now)
+  match launch {
+    :launched => @note_slow_jobs(Clock.monotonic())
+    // Trying again might run it twice, and carrying on might use up the queue with nothing done.
+    :uncertain => @is_draining = true
+    :refused(reason) => {
       @pool.put_back()
-      return
-    }
-
-    match @jobs.launch(@items[position], now) {
-      :launched => @note_slow_jobs(Clock.monotonic())
-      // Trying again might run it twice, and carrying on might use up the queue with nothing done.
-      :uncertain => @is_draining = true
-      :refused(reason) => {
-        @pool.put_back()
-        @note_refusal(@items[position], reason, now)
-      }
+      @note_refusal(@items[position], reason, now)
     }
   }
+
+  launch is :launched
 }
 
 spec fn Runner.is_within_size_and_cap(self) -> Bool {
@@ -317,7 +311,7 @@ spec fn Runner.is_within_size_and_cap(self) -> Bool {
 fn Runner.note_refusal(edit self, item: Item, reason: LogLine, now: MonotonicTime) {
   proved require @pool.launched < @pool.total and not @is_draining
 
-  claim @is_draining == (@pool.running == 0 or has_write_failed())
+  claim @drains_only_if_stuck()
   claim @is_refused == (old @is_refused or @pool.running > 0)
 
   // The record of the launch is taken back.
