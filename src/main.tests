@@ -6,22 +6,15 @@ import system { FakeEnv }
 import tasks
 import time
 import server/scenarios {
-  CommandResult, HostProcess, main_host, read_file, remove_file, run_command, start_command, wait,
-  write_file,
+  CommandResult, main_host, read_file, remove_file, run_command, start_command, wait, write_file,
+}
+import ./end_to_end/machine {
+  first_pid, is_plan, job_fails_at_once, job_takes, jobs_take, launches, log_of, planned_size,
+  refuse_once, send, with_tool, without_times, write_photos, write_photos_of, write_readings,
 }
 import ./records
 
 with scenarios
-
-fn with_tool(scene: fn()) {
-  scenarios.run(main, autostart: false, files: [("list", "a\nb\nc\n")], () => {
-    Exec.only_scripts = true
-    Exec.register("prepare", Script { steps: [:sleep(1s)] })
-    scene()
-  })
-}
-
-fn launches() -> List<Text> { Exec.calls.map(words => words.join(" ")) }
 
 test "each item is launched once, in order, after the program's own arguments" {
   with_tool(() => {
@@ -51,7 +44,7 @@ test "a job gets its path as it's listed, or with ./ if that's needed" (choices:
 test "a job that fails is reported, and isn't tried again" {
   code = each(1, 2, 3, 255)
   with_tool(() => {
-    Exec.register("prepare", Script { code }, ["b"])
+    job_fails_at_once("b", code)
     result = run_command("list prepare")
     expect result.exit_code == 1 and launches() == ["prepare a", "prepare b", "prepare c"]
     expect result.stderr.contains("failed: the job for b exited with {code}\n")
@@ -120,11 +113,7 @@ test "an aborted job that ignores SIGTERM is killed three seconds later" {
   with_tool(() => {
     Exec.register("prepare", Script { steps: [:sleep(1h)], ignores_signals: true })
     process = start_command("--start 1 list prepare")
-    for _ in 0..2 {
-      wait(1s)
-      process.signal(:int)
-    }
-
+    send(process, [:int, :int], 1s)
     wait(2800ms)
     expect Exec.signals.has(:term) and not Exec.signals.has(:kill) and process.exit_code() is none
     expect process.wait_for_exit(400ms) == 130 and Exec.signals.has(:kill)
@@ -137,19 +126,6 @@ test "sizes that contradict each other are refused" {
   with_tool(() => {
     expect run_command("{options} list prepare").exit_code == 2 and launches().is_empty()
   })
-}
-
-// Lists a file of each size, named p0, p1 and so on.
-fn write_photos_of(sizes: [Int]) {
-  names = List.filled_by(sizes.size, number => "p{number}")
-  for number, name in names { write_file(name, "x".repeat(sizes[number])) }
-  write_file("list", names.join("\n"))
-}
-
-fn write_photos(count: Size) { write_photos_of(List.filled(count, 1000)) }
-
-fn without_times(stderr: Str) -> List<Text> {
-  stderr.lines().map(line => copy (line.cut(' ').1 else panic("a line starts with its time")))
 }
 
 test "the pool grows while that helps, and each decision is logged" {
@@ -181,7 +157,7 @@ test "the pool grows while that helps, and each decision is logged" {
 test "jobs that fail complete no bytes" {
   with_tool(() => {
     write_photos(50)
-    Exec.register("prepare", Script { code: 1, steps: [:sleep(1s)] })
+    jobs_take(1s, code: 1)
     expect run_command("--start 2 --window 1s list prepare").stderr
       .contains("discard: the trial of 3 workers, as a baseline completed no bytes")
   })
@@ -190,8 +166,8 @@ test "jobs that fail complete no bytes" {
 test "a stuck job that fills a smaller pool doesn't hold up the queue, and isn't killed" {
   with_tool(() => {
     write_photos(30)
-    Exec.register("prepare", Script { steps: [:sleep(50ms)] })
-    Exec.register("prepare", Script { steps: [:sleep(20s)] }, ["p0"])
+    jobs_take(50ms)
+    job_takes("p0", 20s)
     process = start_command("--start 2 --max 2 --window 100ms list prepare")
     wait(15s)
     expect launches().size == 30 and process.stderr().contains("abandon: the trial of 1 ")
@@ -205,12 +181,6 @@ test "a file that's missing is launched with a warning, and an empty list is no 
       .contains("warning: counting no bytes for \"gone\": no such file or folder")
     expect run_command("- prepare").exit_code == 0 and launches() == ["prepare gone"]
   })
-}
-
-// Runs the list with these options, and returns the log.
-fn log_of(options: Str) -> List<Text> {
-  sim.set_max_delay(0ms)  // Rates are exact only if launching takes no time.
-  without_times(run_command("{options} list prepare").stderr)
 }
 
 test "--tolerance decides whether a smaller pool is near enough" {
@@ -278,25 +248,11 @@ test "a worker that stalls partway through a trial doesn't make the pool grow" {
   with_tool(() => {
     // p48 starts a second into the trial's window, and ends just after it.
     write_photos(150)
-    Exec.register("prepare", Script { steps: [:sleep(19500ms)] }, ["p48"])
+    job_takes("p48", 19500ms)
     log = log_of("--start 2 --window 20s")
     expect log[3].starts_with("measured: 3 workers, 2.10 kB/s over 41 jobs")
     expect log[6].starts_with("keep: 2 workers")
   })
-}
-
-// FakeExec numbers its children in order, from here.
-const first_pid = 4_000_001
-
-// Has /proc show the jobs for photos `first` to `last` in this state, each having queued this long.
-fn write_readings(first: Int, last: Int, state: Str, queued: Duration) {
-  for number in first..=last {
-    pid = first_pid + number
-    folder = "/proc/{pid}/task/{pid}"
-    write_file("{folder}/stat", "{pid} (prepare) {state} 1\n")
-    write_file("{folder}/schedstat", "0 {queued.micros() * 1000} 0\n")
-    write_file("{folder}/children", "")
-  }
 }
 
 test "a measurement has the scheduler's readings from its own window, and no others" {
@@ -361,7 +317,7 @@ test "the last job of a larger pool isn't measured as the smaller one's work" {
   with_tool(() => {
     // The trial begins while p20 to p23 are running, and p23 is the last of them to end.
     write_photos_of(List.filled(23, 1000) + [100_000] + List.filled(30, 1000))
-    Exec.register("prepare", Script { steps: [:sleep(1500ms)] }, ["p23"])
+    job_takes("p23", 1500ms)
     log = log_of("--start 4 --max 4 --window 4500ms")
     expect log[2] == "try: 3 workers in place of 4"
     expect log[3].starts_with("measured: 3 workers, 3.00 kB/s")
@@ -404,8 +360,8 @@ test "late in a run, a trial still has ten times as long as its baseline, and no
   with_tool(() => {
     // Each baseline takes 400ms. The eleventh trial is p201 and eight quick jobs, after 14s.
     write_photos(230)
-    Exec.register("prepare", Script { steps: [:sleep(100ms)] })
-    Exec.register("prepare", Script { steps: [:sleep(stuck)] }, ["p201"])
+    jobs_take(100ms)
+    job_takes("p201", stuck)
     log = log_of("--start 2 --max 2 --window 400ms")
     expect log.count(line => line.starts_with("abandon")) == if is_abandoned { 1 } else { 0 }
     expect log.has("measured: 1 worker, 2.05 kB/s over 8 jobs, no scheduler readings")
@@ -425,15 +381,6 @@ test "--max-queueing decides whether a larger pool is tried" {
   })
 }
 
-fn is_plan(line: Str) -> Bool { line.cut(':').0 is "baseline" | "try" | "return" | "hold" }
-
-// The size in the log's latest plan.
-fn planned_size(log: [Text]) -> Int {
-  plan = log.last_where(line => is_plan(line))
-  size = plan?.words().get(1)?.to_int()
-  size else panic("the log begins with a plan")
-}
-
 test "with any mix of jobs, the pool is refilled to the logged size, and no further" (seed: u64) {
   sim.set_max_delay(0ms)
   var rng = random.new(seed)
@@ -443,10 +390,7 @@ test "with any mix of jobs, the pool is refilled to the logged size, and no furt
   options = "--min 2 --max 5 --start {2 + rng.below(4)} --window 50ms --drift 50"
   with_tool(() => {
     write_photos(count)
-    for number, length in lengths {
-      script = Script { code: codes[number], steps: [:sleep(tick * length)] }
-      Exec.register("prepare", script, ["p{number}"])
-    }
+    for number, length in lengths { job_takes("p{number}", tick * length, codes[number]) }
 
     // Jobs start and end on the ticks, so this looks between them.
     process = start_command("{options} list prepare")
@@ -484,10 +428,7 @@ test "with any mix of jobs, a logged throughput is what the jobs got through" (s
   with_tool(() => {
     // At a kilobyte each, a rate in kB/s is a number of jobs a second.
     write_photos(count)
-    for number, length in lengths {
-      Exec.register("prepare", Script { steps: [:sleep(length)] }, ["p{number}"])
-    }
-
+    for number, length in lengths { job_takes("p{number}", length) }
     log = run_command("--min {size} --max {size} --window {window} list prepare").stderr.lines()
     expect log[1].contains(" kB/s over ")
     for at, line in log {
@@ -501,11 +442,6 @@ test "with any mix of jobs, a logged throughput is what the jobs got through" (s
       expect per_second * F64(phase.ms()) >= F64((ended - size) * 1000)
     }
   })
-}
-
-// Has the next start of this photo's job refused.
-fn refuse_once(name: Str) {
-  Exec.register_once("prepare", Script { runnable: false }, [name])
 }
 
 test "a refusal ends a trial of a larger pool, and not the run" {
@@ -534,7 +470,7 @@ fn check_run_with_refusals(seed: u64) {
   with_tool(() => {
     write_photos(count)
     for number, length in lengths {
-      Exec.register("prepare", Script { steps: [:sleep(length)] }, ["p{number}"])
+      job_takes("p{number}", length)
       for _ in 0..refusals[number] { refuse_once("p{number}") }
     }
 
@@ -579,7 +515,7 @@ test "a drawn signal that came during the last refusal isn't lost" {
 
 test "a refused start is tried again each time that a job ends, and not before" {
   with_tool(() => {
-    Exec.register("prepare", Script { steps: [:sleep(2s)] }, ["b"])
+    job_takes("b", 2s)
     for _ in 0..2 { refuse_once("c") }
     process = start_command("--min 3 list prepare")
     wait(500ms)
@@ -606,7 +542,7 @@ test "a start that the system refused is tried again, whatever the reason" {
   (cause, number) =
     each((system.FsError.busy, 11), (system.FsError.other, 12), (system.FsError.too_many, 24))
   with_tool(() => {
-    Exec.register("prepare", Script { steps: [:sleep(2s)] }, ["b"])
+    job_takes("b", 2s)
     process = start_command("--start 2 list prepare")
     wait(500ms)
     Exec.spawn.answer_next(:failed(cause))
@@ -632,7 +568,7 @@ test "a start that broke off may have run, so it's neither tried again nor left 
 test "a hung job that holds up the queue is named, and left alone" {
   with_tool(() => {
     write_photos(6)
-    Exec.register("prepare", Script { steps: [:sleep(20s)] }, ["p4"])
+    job_takes("p4", 20s)
     expect log_of("--start 1 --window 200ms") == [
       "baseline: 1 worker",
       "slow: the job for p4 (pid {first_pid + 4}) is still running",
@@ -650,9 +586,7 @@ test "just the jobs that last ten windows are logged as slow, once and on time" 
   (start, signal_tick) = (1 + rng.below(4), rng.below(60))
   with_tool(() => {
     write_photos(count)
-    for number, length in lengths {
-      Exec.register("prepare", Script { steps: [:sleep(tick * length)] }, ["p{number}"])
-    }
+    for number, length in lengths { job_takes("p{number}", tick * length) }
 
     // Ten windows are ten and a quarter ticks. Jobs start and end on the ticks, so this looks
     // between them.
@@ -681,7 +615,7 @@ test "a slow job that's left from a trial doesn't lower the baseline after it" {
   with_tool(() => {
     // p48 starts a second into the trial's window, and outlasts it by five seconds.
     write_photos(150)
-    Exec.register("prepare", Script { steps: [:sleep(24s)] }, ["p48"])
+    job_takes("p48", 24s)
     log = log_of("--start 2 --window 20s")
     expect log[6].starts_with("keep: 2 workers")
     expect log[5] == log[1]
@@ -711,10 +645,7 @@ test "a measurement begins just when the earlier size's jobs have ended or are s
   lengths = List.filled_by(count, _ => 1 + rng.below(if rng.below(15) == 0 { 70 } else { 3 }))
   with_tool(() => {
     write_photos(count)
-    for number, length in lengths {
-      Exec.register("prepare", Script { steps: [:sleep(tick * length)] }, ["p{number}"])
-    }
-
+    for number, length in lengths { job_takes("p{number}", tick * length) }
     process = start_command("--min {least} --max 4 --window {tick * 4} list prepare")
     wait(tick / 2)
     var spans = List<Span>(), now = 0, lines_read = 0
@@ -750,8 +681,8 @@ test "a measurement that waited for a slow job has no readings from that wait" {
     write_photos(130)
     write_readings(11, 94, "D", 0s)
     write_readings(95, 129, "S", 0s)
-    Exec.register("prepare", Script { steps: [:sleep(100ms)] })
-    Exec.register("prepare", Script { steps: [:sleep(6s)] }, ["p0"])
+    jobs_take(100ms)
+    job_takes("p0", 6s)
     log = log_of("--start 2 --window 525ms")
     expect log[2..5] == [
       "try: 3 workers in place of 2",
@@ -768,7 +699,7 @@ test "a sample is followed by a pause that holds sampling to about 2% of the tim
   with_tool(() => {
     write_photos(1)
     write_readings(0, 0, "S", 0s)
-    Exec.register("prepare", Script { steps: [:sleep(length * 60)] })
+    jobs_take(length * 60)
     scenarios.set_disk_fault(:stalled("/proc"))
     process = start_command("list prepare")
     wait(length)
@@ -801,7 +732,7 @@ fn saved_states() -> Text {
 
 test "a run with a journal launches only what's waiting, though the list and the program change" {
   with_tool(() => {
-    Exec.register("prepare", Script { code: 1 }, ["b"])
+    job_fails_at_once("b")
     first = run_command("--journal j list prepare")
     expect first.exit_code == 1 and saved_states() == "succeeded failed succeeded"
 
@@ -848,13 +779,9 @@ test "a start that broke off is unfinished, and a path that's too long has faile
 
 test "the jobs that finish after a signal are recorded, and those that are aborted are unfinished" {
   with_tool(() => {
-    Exec.register("prepare", Script { steps: [:sleep(1h)] }, ["b"])
+    job_takes("b", 1h)
     process = start_command("--journal j --start 2 list prepare")
-    for _ in 0..2 {
-      wait(700ms)
-      process.signal(:int)
-    }
-
+    send(process, [:int, :int], 700ms)
     expect process.wait_for_exit(1m) == 130 and saved_states() == "succeeded unfinished waiting"
     expect totals(process.stderr())[1..] == [
       "done: 1 succeeded, 1 failed",
@@ -899,7 +826,7 @@ fn leave_room(bytes: Int) {
 test "a full disk is logged once and stops the launches, and the running jobs finish" {
   is_freed = each(true, false)
   with_tool(() => {
-    Exec.register("prepare", Script { steps: [:sleep(2s)] }, ["b"])
+    job_takes("b", 2s)
     process = start_command("--journal j --start 2 list prepare")
     wait(500ms)
     leave_room(5)
@@ -956,7 +883,7 @@ test "each retry option adds the photos that were in its state, once each and in
   )
   with_tool(() => {
     write_journal([:unfinished, :failed, :waiting, :succeeded, :failed])
-    Exec.register("prepare", Script { code: 1 }, ["p2"])
+    job_fails_at_once("p2")
     expect run_command("--journal j --max 1 {options}list prepare").exit_code == 1
     expect Exec.calls.map(words => copy words[1]).join(" ") == launched
   })
@@ -1107,7 +1034,7 @@ test "however runs end, only due photos are launched, and no state is made up" (
 
 test "a kill or a disk fault at any file operation launches no photo twice" {
   with_tool(() => {
-    Exec.register("prepare", Script { code: 1 }, ["b"])
+    job_fails_at_once("b")
     command = "--journal j --max 1 list prepare"
 
     // The journal needn't survive a power cut.
@@ -1140,19 +1067,9 @@ test "runs that start at the same time launch each photo once between them" {
   })
 }
 
-// Sends each signal after a pause of its own.
-fn send(process: HostProcess, signals: [unix.SignalKind], pause: Duration = 100ms) {
-  for signal in signals {
-    wait(pause)
-    process.signal(signal)
-  }
-}
-
 // Has each of the first photos take a second longer than the one before it.
 fn stagger(count: Int) {
-  for number in 0..count {
-    Exec.register("prepare", Script { steps: [:sleep(1s * (number + 1))] }, ["p{number}"])
-  }
+  for number in 0..count { job_takes("p{number}", 1s * (number + 1)) }
 }
 
 test "SIGUSR1 halves the pool by letting jobs finish, and each photo is still launched once" {
@@ -1263,7 +1180,7 @@ test "a cap drops a trial with no verdict, and is half the size that's kept" {
 test "a run that's stopping ignores both signals, and the next run has no cap" {
   with_tool(() => {
     write_photos(7)
-    Exec.register("prepare", Script { steps: [:sleep(5s)] })
+    jobs_take(5s)
     command = "--journal j --start 4 --max 4 list prepare"
     process = start_command(command)
     send(process, [:usr1, :term, :usr1, :usr2], 600ms)
@@ -1288,7 +1205,7 @@ test "a run that's stopping ignores both signals, and the next run has no cap" {
 test "both signals are ignored once the last photo has been launched" {
   with_tool(() => {
     // c is launched after a second.
-    Exec.register("prepare", Script { steps: [:sleep(5s)] }, ["c"])
+    job_takes("c", 5s)
     process = start_command("--start 2 list prepare")
     send(process, [:usr1, :usr1, :usr2, :usr1], 600ms)
     expect process.wait_for_exit(1m) == 0
@@ -1337,9 +1254,7 @@ test "through any caps, the pool follows the log, and no launch takes it above o
   options = "--min {least} --max 10 --start {3 + rng.below(8)} --window 30ms --drift 50"
   with_tool(() => {
     write_photos(count)
-    for number, length in lengths {
-      Exec.register("prepare", Script { steps: [:sleep(tick * length)] }, ["p{number}"])
-    }
+    for number, length in lengths { job_takes("p{number}", tick * length) }
 
     // Jobs start and end on the ticks, so this looks and signals between them.
     process = start_command("{options} list prepare")
@@ -1385,7 +1300,7 @@ test "a cap that leaves the size alone waits for the jobs from when it last chan
   sim.set_max_delay(0ms)
   with_tool(() => {
     write_photos(70)
-    Exec.register("prepare", Script { steps: [:sleep(15s)] }, [lingering])
+    job_takes(lingering, 15s)
     process = start_command("--min 3 --start 4 --window 4s list prepare")
     send(process, [:usr1, :usr1], 700ms)
     expect process.wait_for_exit(1m) == 0
@@ -1401,7 +1316,7 @@ test "whatever limit the jobs share, and through any caps, trials cost few photo
   (count, tick, licenses) = (120, 10ms, 1 + rng.below(3))
   with_tool(() => {
     write_photos(count)
-    Exec.register("prepare", Script { steps: [:sleep(tick)] })
+    jobs_take(tick)
     process = start_command("--start {licenses} --window {tick * 10} list prepare")
     wait(tick / 2)
 
@@ -1414,7 +1329,7 @@ test "whatever limit the jobs share, and through any caps, trials cost few photo
       free = licenses - ends.count(end => end > now)
       for turn in 0..=licenses {
         (code, length) = if turn < free { (0, 1 + rng.below(3)) } else { (1, 1) }
-        Exec.register("prepare", Script { code, steps: [:sleep(tick * length)] }, ["p{ends.size}"])
+        job_takes("p{ends.size}", tick * length, code)
         ends.push(if turn < free { now + length } else { 0 })
       }
 
@@ -1444,11 +1359,8 @@ test "a failing trial is abandoned at once, and its size is a bound for 100 meas
   with_tool(() => {
     // A measurement takes nine jobs. The eighth failure would also have completed the trial's.
     write_photos(920)
-    Exec.register("prepare", Script { steps: [:sleep(1ms)] })
-    for number in 10..18 {
-      Exec.register("prepare", Script { code: 1, steps: [:sleep(1ms)] }, ["p{number}"])
-    }
-
+    jobs_take(1ms)
+    for number in 10..18 { job_takes("p{number}", 1ms, code: 1) }
     log = log_of("--start 1 --window 1ms").filter(line => not line.starts_with("failed"))
     expect log[2..5] == [
       "try: 2 workers in place of 1",
@@ -1465,11 +1377,8 @@ test "jobs that outlast a measurement count if their files are large, and not if
   (bytes, rate) = each((40_000, "40.00 kB/s"), (1000, "10.00 kB/s"))
   with_tool(() => {
     write_photos_of(List.filled(3, bytes) + List.filled(57, 1000))
-    Exec.register("prepare", Script { steps: [:sleep(100ms)] })
-    for number in 0..3 {
-      Exec.register("prepare", Script { steps: [:sleep(4s)] }, ["p{number}"])
-    }
-
+    jobs_take(100ms)
+    for number in 0..3 { job_takes("p{number}", 4s) }
     expect log_of("--min 4 --max 4 --window 500ms")[1]
       == "measured: 4 workers, {rate} over 8 jobs, no scheduler readings"
   })
@@ -1479,8 +1388,8 @@ test "a hung job idles the other worker only until it's slow, and trials resume 
   sim.set_max_delay(0ms)
   with_tool(() => {
     write_photos(150)
-    Exec.register("prepare", Script { steps: [:sleep(10ms)] })
-    Exec.register("prepare", Script { steps: [:sleep(2s)] }, ["p0"])
+    jobs_take(10ms)
+    job_takes("p0", 2s)
     process = start_command("--max 2 --window 100ms list prepare")
     wait(1995ms)
     log = without_times(process.stderr()).filter(line => not line.starts_with("measured"))
@@ -1504,10 +1413,7 @@ test "whichever jobs hang, a smaller pool is tried only while they leave room in
   lengths = List.filled_by(count, _ => if rng.below(12) == 0 { 15 + rng.below(60) } else { 1 })
   with_tool(() => {
     write_photos(count)
-    for number, length in lengths {
-      Exec.register("prepare", Script { steps: [:sleep(tick * length)] }, ["p{number}"])
-    }
-
+    for number, length in lengths { job_takes("p{number}", tick * length) }
     process = start_command("--max {most} --window {tick * 2} list prepare")
     wait(tick / 2)
     var spans = List<Span>(), now = 0, lines_read = 0
@@ -1544,7 +1450,7 @@ test "however rush is held up, signals within half a second abort nothing" (seed
   (held_at, held_for, is_frozen) = (rng.below(20), 1 + rng.below(20), rng.below(2) == 0)
   with_tool(() => {
     write_readings(0, 1, "S", 0s)
-    Exec.register("prepare", Script { steps: [:sleep(1m)] })
+    jobs_take(1m)
     process = start_command("--start 2 list prepare")
     wait(200ms)
     for now in 0..80 {
