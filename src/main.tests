@@ -9,9 +9,11 @@ import server/scenarios {
   CommandResult, main_host, read_file, remove_file, run_command, start_command, wait, write_file,
 }
 import ./end_to_end/machine {
-  first_pid, is_plan, job_fails_at_once, job_takes, jobs_take, launches, log_of, planned_size,
-  refuse_once, send, with_tool, without_times, write_photos, write_photos_of, write_readings,
+  first_pid, is_plan, job_fails_at_once, job_takes, jobs_take, kept_size, launches, log_of,
+  planned_size, refuse_once, send, with_tool, without_times, write_photos, write_photos_of,
+  write_readings,
 }
+import ./end_to_end/ticks { Span, TickedRun }
 import ./records
 
 with scenarios
@@ -382,36 +384,24 @@ test "--max-queueing decides whether a larger pool is tried" {
 }
 
 test "with any mix of jobs, the pool is refilled to the logged size, and no further" (seed: u64) {
-  sim.set_max_delay(0ms)
   var rng = random.new(seed)
-  (count, tick) = (90, 10ms)
+  count = 90
   lengths = List.filled_by(count, _ => 1 + rng.below(6))
   codes = List.filled_by(count, _ => if rng.below(10) == 0 { 1 } else { 0 })
   options = "--min 2 --max 5 --start {2 + rng.below(4)} --window 50ms --drift 50"
   with_tool(() => {
-    write_photos(count)
-    for number, length in lengths { job_takes("p{number}", tick * length, codes[number]) }
-
-    // Jobs start and end on the ticks, so this looks between them.
-    process = start_command("{options} list prepare")
-    wait(tick / 2)
-    var ends = List<Int>(), now = 0
-    while process.exit_code() is none {
-      has_launched = Exec.calls.size > ends.size
-      for number in ends.size..Exec.calls.size { ends.push(now + lengths[number]) }
-      running = ends.count(end => end > now)
-      size = planned_size(without_times(process.stderr()))
-      expect 2 <= size <= 5 and running <= 5
-      expect running >= size or ends.size == count
-      expect running <= size or not has_launched
-      wait(tick)
-      now += 1
+    var run = TickedRun.start(options, 10ms, lengths, codes)
+    while run.next_tick() {
+      size = planned_size(run.log())
+      expect 2 <= size <= 5 and run.running() <= 5
+      expect run.running() >= size or not run.has_waiting()
+      expect run.running() <= size or not run.has_just_launched()
     }
 
-    expect ends.max() == now and Exec.signals.is_empty()
+    expect run.spans.map(span => span.end).max() == run.now and Exec.signals.is_empty()
     expect launches() == List.filled_by(count, number => "prepare p{number}")
-    expect process.stderr().contains("return: ")
-    expect process.stderr().ends_with("{count - codes.sum()} succeeded, {codes.sum()} failed\n")
+    expect run.process.stderr().contains("return: ")
+    expect run.process.stderr().ends_with("{count - codes.sum()} succeeded, {codes.sum()} failed\n")
   })
 }
 
@@ -579,35 +569,24 @@ test "a hung job that holds up the queue is named, and left alone" {
 }
 
 test "just the jobs that last ten windows are logged as slow, once and on time" (seed: u64) {
-  sim.set_max_delay(0ms)
   var rng = random.new(seed)
-  (count, tick) = (8, 30ms)
-  lengths = List.filled_by(count, _ => 1 + rng.below(20))
+  lengths = List.filled_by(8, _ => 1 + rng.below(20))
   (start, signal_tick) = (1 + rng.below(4), rng.below(60))
   with_tool(() => {
-    write_photos(count)
-    for number, length in lengths { job_takes("p{number}", tick * length) }
-
-    // Ten windows are ten and a quarter ticks. Jobs start and end on the ticks, so this looks
-    // between them.
-    process = start_command("--start {start} --window 30750us list prepare")
-    wait(tick / 2)
-    var starts = List<Int>(), now = 0
-    while process.exit_code() is none {
-      starts.grow_to(Exec.calls.size, now)
-      for number, began in starts {
+    // Ten windows are ten and a quarter ticks.
+    var run = TickedRun.start("--start {start} --window 30750us", 30ms, lengths)
+    while run.next_tick() {
+      for number, span in run.spans {
         line = "slow: the job for p{number} (pid {first_pid + number}) is still running\n"
-        is_slow = lengths[number] > 10 and now - began >= 10
-        expect process.stderr().count(line) == if is_slow { 1 } else { 0 }
+        is_slow = lengths[number] > 10 and run.now - span.start >= 10
+        expect run.process.stderr().count(line) == if is_slow { 1 } else { 0 }
       }
 
-      if now == signal_tick { process.signal(:term) }
-      wait(tick)
-      now += 1
+      if run.now == signal_tick { run.process.signal(:term) }
     }
 
     expect Exec.signals.is_empty()
-    expect process.stderr().contains("done: {starts.size} succeeded, 0 failed\n")
+    expect run.process.stderr().contains("done: {run.spans.size} succeeded, 0 failed\n")
   })
 }
 
@@ -621,9 +600,6 @@ test "a slow job that's left from a trial doesn't lower the baseline after it" {
     expect log[5] == log[1]
   })
 }
-
-// The ticks at which a job starts and ends.
-data Span { start: Int, end: Int }
 
 // The tick at which a measurement of this size should begin, given the jobs so far and those that
 // were running when it was planned. A job is slow after 40 ticks.
@@ -639,38 +615,26 @@ fn opening_tick(spans: [Span], planned_at: Int, size: Int, has_size_changed: Boo
 }
 
 test "a measurement begins just when the earlier size's jobs have ended or are slow" (seed: u64) {
-  sim.set_max_delay(0ms)
   var rng = random.new(seed)
-  (count, tick, least) = (90, 10ms, 2 + rng.below(3))
-  lengths = List.filled_by(count, _ => 1 + rng.below(if rng.below(15) == 0 { 70 } else { 3 }))
+  least = 2 + rng.below(3)
+  lengths = List.filled_by(90, _ => 1 + rng.below(if rng.below(15) == 0 { 70 } else { 3 }))
   with_tool(() => {
-    write_photos(count)
-    for number, length in lengths { job_takes("p{number}", tick * length) }
-    process = start_command("--min {least} --max 4 --window {tick * 4} list prepare")
-    wait(tick / 2)
-    var spans = List<Span>(), now = 0, lines_read = 0
+    var run = TickedRun.start("--min {least} --max 4 --window 40ms", 10ms, lengths)
     var size = 4, planned_at = 0, has_size_changed = false
-    while process.exit_code() is none {
-      log = without_times(process.stderr())
-      for line in log[lines_read..] {
+    while run.next_tick() {
+      for line in run.new_lines() {
         if line.starts_with("measured") {
-          opening = opening_tick(spans, planned_at, size, has_size_changed)
-          expect now >= opening + 4
-          expect line.contains(" over {spans.count(span => opening < span.end <= now)} jobs")
+          opening = opening_tick(run.spans, planned_at, size, has_size_changed)
+          expect run.now >= opening + 4
+          expect line.contains(
+            " over {run.spans.count(span => opening < span.end <= run.now)} jobs"
+          )
         } else if is_plan(line) {
           has_size_changed = planned_size([line]) != size
           size = planned_size([line])
-          planned_at = now
+          planned_at = run.now
         }
       }
-
-      lines_read = log.size
-      for number in spans.size..Exec.calls.size {
-        spans.push(Span { start: now, end: now + lengths[number] })
-      }
-
-      wait(tick)
-      now += 1
     }
   })
 }
@@ -1247,49 +1211,37 @@ test "signals that come just before a SIGTERM don't hide it, even at the last re
 }
 
 test "through any caps, the pool follows the log, and no launch takes it above one" (seed: u64) {
-  sim.set_max_delay(0ms)
   var rng = random.new(seed)
-  (count, tick, least) = (90, 10ms, 1 + rng.below(3))
+  (count, least) = (90, 1 + rng.below(3))
   lengths = List.filled_by(count, _ => 1 + rng.below(4))
   options = "--min {least} --max 10 --start {3 + rng.below(8)} --window 30ms --drift 50"
   with_tool(() => {
-    write_photos(count)
-    for number, length in lengths { job_takes("p{number}", tick * length) }
-
-    // Jobs start and end on the ticks, so this looks and signals between them.
-    process = start_command("{options} list prepare")
-    wait(tick / 2)
-    var ends = List<Int>(), now = 0, cap: Int? = none
-    while process.exit_code() is none {
-      has_launched = Exec.calls.size > ends.size
-      for number in ends.size..Exec.calls.size { ends.push(now + lengths[number]) }
-      running = ends.count(end => end > now)
-      log = without_times(process.stderr())
+    var run = TickedRun.start(options, 10ms, lengths), cap: Int? = none
+    while run.next_tick() {
+      log = run.log()
       size = planned_size(log)
       expect least <= size <= (cap else 10)
-      expect running >= size or ends.size == count
-      expect running <= size or not has_launched
+      expect run.running() >= size or not run.has_waiting()
+      expect run.running() <= size or not run.has_just_launched()
 
       var logged = List<Text>()
       if rng.below(8) == 0 {
         is_lift = rng.below(2) == 0
-        process.signal(if is_lift { :usr2 } else { :usr1 })
-        if ends.size < count and is_lift {
+        run.process.signal(if is_lift { :usr2 } else { :usr1 })
+        if run.has_waiting() and is_lift {
           if cap.take() is not none { logged = ["cap: lifted"] }
-        } else if ends.size < count {
-          half = max(planned_size(log.filter(line => not line.starts_with("try"))) / 2, least)
+        } else if run.has_waiting() {
+          half = max(kept_size(log) / 2, least)
           cap = half
           logged = ["cap", "baseline"].map(word => "{word}: {half.with_noun("worker", "workers")}")
         }
       }
 
       wait(2ms)
-      expect without_times(process.stderr())[log.size..] == logged
-      wait(tick - 2ms)
-      now += 1
+      expect run.log()[log.size..] == logged
     }
 
-    expect process.exit_code() == 0 and Exec.signals.is_empty()
+    expect run.process.exit_code() == 0 and Exec.signals.is_empty()
     expect launches() == List.filled_by(count, number => "prepare p{number}")
   })
 }
@@ -1311,40 +1263,24 @@ test "a cap that leaves the size alone waits for the jobs from when it last chan
 }
 
 test "whatever limit the jobs share, and through any caps, trials cost few photos" (seed: u64) {
-  sim.set_max_delay(0ms)
   var rng = random.new(seed)
-  (count, tick, licenses) = (120, 10ms, 1 + rng.below(3))
+  (count, licenses) = (120, 1 + rng.below(3))
   with_tool(() => {
-    write_photos(count)
-    jobs_take(tick)
-    process = start_command("--start {licenses} --window {tick * 10} list prepare")
-    wait(tick / 2)
-
-    // For each job, the tick at which it gives back its license. It's 0 for one that got none.
-    var ends = List.filled(licenses, 1), now = 0
-    while process.exit_code() is none {
+    var run = TickedRun.start("--start {licenses} --window 100ms", 10ms, List.filled(count, 1))
+    while run.next_tick() {
       // Of the jobs that may start on the next tick, those that find no license free will fail.
-      now += 1
-      ends.truncate(Exec.calls.size)
-      free = licenses - ends.count(end => end > now)
+      free = licenses - run.spans.count(span => span.code == 0 and span.end > run.now + 1)
       for turn in 0..=licenses {
         (code, length) = if turn < free { (0, 1 + rng.below(3)) } else { (1, 1) }
-        job_takes("p{ends.size}", tick * length, code)
-        ends.push(if turn < free { now + length } else { 0 })
+        if run.spans.size + turn < count { run.set_job(run.spans.size + turn, length, code) }
       }
 
-      if rng.below(50) == 0 {
-        send(process, [:usr1, :usr2], 1ms)
-        wait(tick - 2ms)
-      } else {
-        wait(tick)
-      }
+      if rng.below(50) == 0 { send(run.process, [:usr1, :usr2], 1ms) }
     }
 
     // It takes eight to find the limit. A cap drops that count, and may leave one more to end.
-    log = without_times(process.stderr())
     var failed = 0, is_known = false
-    for line in log {
+    for line in run.log() {
       if line.starts_with("failed") { failed += 1 }
       if line.starts_with("cap") and not is_known { failed = 0 }
       if line == "abandon: the trial of {licenses + 1} had too many jobs fail" { is_known = true }
@@ -1407,38 +1343,25 @@ test "a hung job idles the other worker only until it's slow, and trials resume 
 }
 
 test "whichever jobs hang, a smaller pool is tried only while they leave room in it" (seed: u64) {
-  sim.set_max_delay(0ms)
   var rng = random.new(seed)
-  (count, tick, most) = (90, 10ms, 2 + rng.below(3))
-  lengths = List.filled_by(count, _ => if rng.below(12) == 0 { 15 + rng.below(60) } else { 1 })
+  most = 2 + rng.below(3)
+  lengths = List.filled_by(90, _ => if rng.below(12) == 0 { 15 + rng.below(60) } else { 1 })
   with_tool(() => {
-    write_photos(count)
-    for number, length in lengths { job_takes("p{number}", tick * length) }
-    process = start_command("--max {most} --window {tick * 2} list prepare")
-    wait(tick / 2)
-    var spans = List<Span>(), now = 0, lines_read = 0
-    while Exec.calls.size < count {
-      for number in spans.size..Exec.calls.size {
-        spans.push(Span { start: now, end: now + lengths[number] })
-      }
-
-      slow = spans.count(span => span.start + 20 <= now < span.end)
-      log = without_times(process.stderr())
-      size = planned_size(log)
-      kept = planned_size(log.filter(line => not line.starts_with("try")))
+    var run = TickedRun.start("--max {most} --window 20ms", 10ms, lengths)
+    while run.next_tick() and run.has_waiting() {
+      slow = run.spans.count(span => span.start + 20 <= run.now < span.end)
+      log = run.log()
+      (size, kept) = (planned_size(log), kept_size(log))
       expect size >= kept or slow < size
-      expect size <= spans.count(span => now < span.end) <= most
-      for line in log[lines_read..].filter(line => line.starts_with("hold")) {
+      expect size <= run.running() <= most
+      for line in run.new_lines().filter(line => line.starts_with("hold")) {
         expect line == "hold: {kept} workers, as slow jobs would fill a smaller pool"
         expect slow >= kept - 1
       }
-
-      lines_read = log.size
-      wait(tick)
-      now += 1
     }
 
-    expect process.wait_for_exit(1m) == 0 and Exec.signals.is_empty()
+    expect not run.has_waiting()
+    expect run.process.wait_for_exit(1m) == 0 and Exec.signals.is_empty()
   })
 }
 

@@ -87,3 +87,8 @@ pub fn planned_size(log: [Text]) -> Int {
   size = plan?.words().get(1)?.to_int()
   size else panic("the log begins with a plan")
 }
+
+// The size in the log's latest plan that isn't a trial.
+pub fn kept_size(log: [Text]) -> Int {
+  planned_size(log.filter(line => not line.starts_with("try")))
+}
