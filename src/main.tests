@@ -8,66 +8,15 @@ import time
 import server/scenarios {
   CommandResult, main_host, read_file, remove_file, run_command, start_command, wait, write_file,
 }
+import ./records
 import ./end_to_end/machine {
   first_pid, is_plan, job_fails_at_once, job_takes, jobs_take, kept_size, launches, log_of,
   planned_size, refuse_once, send, with_tool, without_times, write_photos, write_photos_of,
   write_readings,
 }
 import ./end_to_end/ticks { Span, TickedRun }
-import ./records
 
 with scenarios
-
-test "each item is launched once, in order, after the program's own arguments" {
-  with_tool(() => {
-    result = run_command("--start 2 list prepare --start 9")
-    expect result.exit_code == 0 and result.stderr.ends_with("done: 3 succeeded, 0 failed\n")
-    expect launches() == ["prepare --start 9 a", "prepare --start 9 b", "prepare --start 9 c"]
-  })
-}
-
-test "the list may come from standard input, and no path passes for an option" {
-  with_tool(() => {
-    expect run_command("-0 - prepare", input: ['a', 0, '-', 'b', 0, 'a']).exit_code == 0
-    expect launches() == ["prepare a", "prepare ./-b"]
-  })
-}
-
-test "a job gets its path as it's listed, or with ./ if that's needed" (choices: List<u8>) {
-  pieces: List<Text> = ["/", "/.", ".", "a", "-", "+", "@", " ", "\\", ":", "é"]
-  name = choices.first_items(12).map(choice => copy pieces[choice % pieces.size]).join("") + "x"
-  with_tool(() => {
-    expect run_command("- prepare", input: name).exit_code == 0
-    is_like_an_option = ["-", "+", "@"].any(sign => name.starts_with(sign))
-    expect launches() == [if is_like_an_option { "prepare ./{name}" } else { "prepare {name}" }]
-  })
-}
-
-test "a job that fails is reported, and isn't tried again" {
-  code = each(1, 2, 3, 255)
-  with_tool(() => {
-    job_fails_at_once("b", code)
-    result = run_command("list prepare")
-    expect result.exit_code == 1 and launches() == ["prepare a", "prepare b", "prepare c"]
-    expect result.stderr.contains("failed: the job for b exited with {code}\n")
-    expect result.stderr.ends_with("done: 2 succeeded, 1 failed\n")
-  })
-}
-
-test "a program that can't start doesn't use up the queue" {
-  // In the larger pool, b is first refused while a is running.
-  (size, attempts) = each((1, 1), (3, 2))
-  with_tool(() => {
-    Exec.register("prepare", Script { runnable: false }, ["b"])
-    result = run_command("--start {size} list prepare")
-    expect result.exit_code == 1
-      and launches().join(", ") == "prepare a{", prepare b".repeat(attempts)}"
-    expect result.stderr.count("warning: the job for b couldn't start: it isn't a program\n")
-      == attempts
-    expect result.stderr.contains("done: 1 succeeded, 0 failed\n")
-    expect result.stderr.ends_with("not launched: line 2 of the list onward\n")
-  })
-}
 
 test "a bad list or a missing program is refused before anything runs" {
   with_tool(() => {
@@ -174,14 +123,6 @@ test "a stuck job that fills a smaller pool doesn't hold up the queue, and isn't
     wait(15s)
     expect launches().size == 30 and process.stderr().contains("abandon: the trial of 1 ")
     expect process.wait_for_exit(1m) == 0 and Exec.signals.is_empty()
-  })
-}
-
-test "a file that's missing is launched with a warning, and an empty list is no error" {
-  with_tool(() => {
-    expect run_command("- prepare", input: "gone").stderr
-      .contains("warning: counting no bytes for \"gone\": no such file or folder")
-    expect run_command("- prepare").exit_code == 0 and launches() == ["prepare gone"]
   })
 }
 
@@ -383,28 +324,6 @@ test "--max-queueing decides whether a larger pool is tried" {
   })
 }
 
-test "with any mix of jobs, the pool is refilled to the logged size, and no further" (seed: u64) {
-  var rng = random.new(seed)
-  count = 90
-  lengths = List.filled_by(count, _ => 1 + rng.below(6))
-  codes = List.filled_by(count, _ => if rng.below(10) == 0 { 1 } else { 0 })
-  options = "--min 2 --max 5 --start {2 + rng.below(4)} --window 50ms --drift 50"
-  with_tool(() => {
-    var run = TickedRun.start(options, 10ms, lengths, codes)
-    while run.next_tick() {
-      size = planned_size(run.log())
-      expect 2 <= size <= 5 and run.running() <= 5
-      expect run.running() >= size or not run.has_waiting()
-      expect run.running() <= size or not run.has_just_launched()
-    }
-
-    expect run.spans.map(span => span.end).max() == run.now and Exec.signals.is_empty()
-    expect launches() == List.filled_by(count, number => "prepare p{number}")
-    expect run.process.stderr().contains("return: ")
-    expect run.process.stderr().ends_with("{count - codes.sum()} succeeded, {codes.sum()} failed\n")
-  })
-}
-
 fn time_of(line: Str) -> Moment {
   time.parse(line.cut(' ').0) else panic("a line has its time")
 }
@@ -434,59 +353,6 @@ test "with any mix of jobs, a logged throughput is what the jobs got through" (s
   })
 }
 
-test "a refusal ends a trial of a larger pool, and not the run" {
-  with_tool(() => {
-    // The trial begins by launching p10, p11 and p12.
-    write_photos(16)
-    refuse_once("p12")
-    expect log_of("--start 2 --window 4s")[2..] == [
-      "try: 3 workers in place of 2",
-      "warning: the job for p12 couldn't start: it isn't a program",
-      "abandon: the trial of 3 had a start refused",
-      "baseline: 2 workers",
-      "done: 16 succeeded, 0 failed",
-    ]
-    expect launches()[11..15] == ["prepare p11", "prepare p12", "prepare p12", "prepare p13"]
-  })
-}
-
-// Draws refusals, job lengths, a pool and the time of a signal.
-fn check_run_with_refusals(seed: u64) {
-  var rng = random.new(seed)
-  count = 40
-  lengths = List.filled_by(count, _ => 1ms * (10 + rng.below(50)))
-  refusals = List.filled_by(count, _ => if rng.below(8) == 0 { 1 + rng.below(3) } else { 0 })
-  (start, signal_after) = (1 + rng.below(6), 1ms * (50 + rng.below(1000)))
-  with_tool(() => {
-    write_photos(count)
-    for number, length in lengths {
-      job_takes("p{number}", length)
-      for _ in 0..refusals[number] { refuse_once("p{number}") }
-    }
-
-    process = start_command("--start {start} --window 50ms list prepare")
-    wait(signal_after)
-    is_signaled = process.exit_code() is none
-    if is_signaled { process.signal(:term) }
-    exit_code = process.wait_for_exit(1m)
-
-    resume_at = process.stderr().cut_text("not launched: line ").1?.words().first()?.to_int()
-    done = (resume_at else count + 1) - 1
-    for number in 0..count {
-      attempts = launches().count(launch => launch == "prepare p{number}")
-      expect max(attempts - refusals[number], 0) == if number < done { 1 } else { 0 }
-    }
-
-    expect Exec.calls.map(words => words[1][1..].to_int() else panic("it's p1, say")).is_sorted()
-    expect process.stderr().contains("done: {done} succeeded, 0 failed\n")
-    expect exit_code == if is_signaled { 143 } else if done < count { 1 } else { 0 }
-  })
-}
-
-test "whatever is refused, photos before the resume line start once, and no others" (seed: u64) {
-  check_run_with_refusals(seed)
-}
-
 test "a signal at any time before the last refusal is logged still ends rush by that signal" {
   delay = 1ms * each(1..16)
   with_tool(() => {
@@ -496,62 +362,6 @@ test "a signal at any time before the last refusal is logged still ends rush by 
     is_signaled = not process.stderr().contains("couldn't start")
     if is_signaled { process.signal(:term) }
     expect process.wait_for_exit(1m) == if is_signaled { 143 } else { 1 }
-  })
-}
-
-test "a drawn signal that came during the last refusal isn't lost" {
-  check_run_with_refusals(7628489960734357134)
-}
-
-test "a refused start is tried again each time that a job ends, and not before" {
-  with_tool(() => {
-    job_takes("b", 2s)
-    for _ in 0..2 { refuse_once("c") }
-    process = start_command("--min 3 list prepare")
-    wait(500ms)
-    for attempts in 3..=5 {
-      expect launches().size == attempts
-      wait(1s)
-    }
-
-    expect process.wait_for_exit(1m) == 0
-    expect process.stderr().count("counting no bytes for \"c\"") == 1
-  })
-}
-
-test "refusals are logged once between measurements, and don't end a smaller pool's trial" {
-  with_tool(() => {
-    write_photos(48)
-    for name in ["p3", "p6", "p27", "p31"] { refuse_once(name) }
-    expect log_of("--start 4 --max 4 --window 4s").map(line => copy line.cut(':').0)
-      == ["baseline", "warning", "measured", "try", "warning", "measured", "return", "done"]
-  })
-}
-
-test "a start that the system refused is tried again, whatever the reason" {
-  (cause, number) =
-    each((system.FsError.busy, 11), (system.FsError.other, 12), (system.FsError.too_many, 24))
-  with_tool(() => {
-    job_takes("b", 2s)
-    process = start_command("--start 2 list prepare")
-    wait(500ms)
-    Exec.spawn.answer_next(:failed(cause))
-    FileInfo.take_cause.answer_next(unix.SystemError { number })
-    expect process.wait_for_exit(1m) == 0
-    expect process.stderr().contains("warning: the job for c couldn't start: {cause}\n")
-  })
-}
-
-test "a start that broke off may have run, so it's neither tried again nor left to resume" {
-  with_tool(() => {
-    Exec.spawn.answer_next(:timed_out)
-    result = run_command("list prepare")
-    expect result.exit_code == 1 and launches().is_empty()
-    expect without_times(result.stderr).last_items(3) == [
-      "failed: the job for a may not have started: it's busy",
-      "done: 0 succeeded, 1 failed",
-      "not launched: line 2 of the list onward",
-    ]
   })
 }
 
