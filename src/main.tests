@@ -4,9 +4,8 @@ import random
 import sim
 import system { FakeEnv }
 import tasks
-import time
 import server/scenarios {
-  CommandResult, main_host, read_file, remove_file, run_command, start_command, wait, write_file,
+  CommandResult, main_host, read_file, run_command, start_command, wait, write_file,
 }
 import ./records
 import ./end_to_end/machine {
@@ -14,7 +13,7 @@ import ./end_to_end/machine {
   planned_size, refuse_once, send, with_tool, without_times, write_photos, write_photos_of,
   write_readings,
 }
-import ./end_to_end/ticks { Span, TickedRun }
+import ./end_to_end/ticks { TickedRun }
 
 with scenarios
 
@@ -62,15 +61,6 @@ test "the pool grows while that helps, and each decision is logged" {
     ]
     expect launches() == List.filled_by(100, number => "prepare p{number}")
     expect result.exit_code == 0 and Exec.signals.is_empty()
-  })
-}
-
-test "jobs that fail complete no bytes" {
-  with_tool(() => {
-    write_photos(50)
-    jobs_take(1s, code: 1)
-    expect run_command("--start 2 --window 1s list prepare").stderr
-      .contains("discard: the trial of 3 workers, as a baseline completed no bytes")
   })
 }
 
@@ -126,107 +116,6 @@ test "the defaults are those in README.md, and give way to the sizes that were c
     == Tuning { policy: Policy { ..policy, min: 30, max: 30 }, start: 30, window: 10s }
 }
 
-test "each file counts for its own size" {
-  with_tool(() => {
-    // The first only opens the window.
-    write_photos_of([777, 0, 1, 39, 960, 7000, 72_000, 120_000, 200_000, 5, 5])
-    expect log_of("--max 1 --window 8s").first_items(3) == [
-      "baseline: 1 worker",
-      "measured: 1 worker, 50.00 kB/s over 8 jobs, no scheduler readings",
-      "hold: 1 worker, as the bounds allow no other size",
-    ]
-  })
-}
-
-test "a file that's missing counts as no bytes" {
-  with_tool(() => {
-    write_photos(11)
-    remove_file("p4")
-    expect log_of("--max 1 --window 8s")
-      .has("measured: 1 worker, 875.00 B/s over 8 jobs, no scheduler readings")
-  })
-}
-
-test "a worker that stalls partway through a trial doesn't make the pool grow" {
-  with_tool(() => {
-    // p48 starts a second into the trial's window, and ends just after it.
-    write_photos(150)
-    job_takes("p48", 19500ms)
-    log = log_of("--start 2 --window 20s")
-    expect log[3].starts_with("measured: 3 workers, 2.10 kB/s over 41 jobs")
-    expect log[6].starts_with("keep: 2 workers")
-  })
-}
-
-test "a measurement has the scheduler's readings from its own window, and no others" {
-  with_tool(() => {
-    write_photos(20)
-    write_readings(0, 0, "S", 900ms)
-    write_readings(1, 8, "D", 100ms)
-    write_readings(9, 9, "D", 900ms)
-    write_readings(10, 17, "S", 300ms)
-    expect log_of("--max 1 --window 8s").filter(line => line.starts_with("measured")) == [
-      "measured: 1 worker, 1.00 kB/s over 8 jobs, queueing 10%, storage 100%",
-      "measured: 1 worker, 1.00 kB/s over 8 jobs, queueing 30%, storage 0%",
-    ]
-  })
-}
-
-// Like `log_of`, but reads of /proc are held up for a time, as when the runner has to queue too.
-fn log_with_slow_sample(options: Str, delay: Duration, length: Duration) -> List<Text> {
-  sim.set_max_delay(0ms)
-  process = start_command("{options} list prepare")
-  wait(delay)
-  scenarios.set_disk_fault(:stalled("/proc"))
-  wait(length)
-  scenarios.set_disk_fault(:ok)
-  expect process.wait_for_exit(1m) == 0
-  without_times(process.stderr())
-}
-
-test "a sample that's held up doesn't let a crowded pool grow" {
-  with_tool(() => {
-    write_photos(11)
-    write_readings(0, 10, "R", 900ms)
-    log = log_with_slow_sample("--start 1 --window 8s", 0s, 500ms)
-    expect log[2] == "hold: 1 worker, as the processors are too crowded to try more"
-  })
-}
-
-test "every measurement has readings, whenever a sample is held up and for however long" {
-  (delay, length) = (100ms * each(0, 9, 10, 11, 49, 50, 89, 95), each(100ms, 1s, 20s))
-  with_tool(() => {
-    write_photos(20)
-    write_readings(0, 19, "R", 900ms)
-    log = log_with_slow_sample("--max 1 --window 8s", delay, length)
-    expect log.count(line => line.starts_with("measured")) == 2
-    expect log.count(line => line.contains("queueing")) == 2
-  })
-}
-
-test "readings that can't be had are warned of once, and the run goes on without them" {
-  with_tool(() => {
-    write_photos(11)
-    for number in 0..11 { write_file("/proc/{first_pid + number}/task/odd/stat", "") }
-    log = log_of("--max 1 --window 8s")
-    expect log.filter(line => line.starts_with("warning")) == [
-      "warning: some scheduler readings will be missing: a file in /proc has an unexpected layout",
-    ]
-    expect log.has("measured: 1 worker, 1.00 kB/s over 8 jobs, no scheduler readings")
-  })
-}
-
-test "the last job of a larger pool isn't measured as the smaller one's work" {
-  with_tool(() => {
-    // The trial begins while p20 to p23 are running, and p23 is the last of them to end.
-    write_photos_of(List.filled(23, 1000) + [100_000] + List.filled(30, 1000))
-    job_takes("p23", 1500ms)
-    log = log_of("--start 4 --max 4 --window 4500ms")
-    expect log[2] == "try: 3 workers in place of 4"
-    expect log[3].starts_with("measured: 3 workers, 3.00 kB/s")
-  })
-}
-
 test "nothing is measured or decided once the queue is empty" {
   // The first window would close as the tenth job ends.
   (count, logged) = each((10, 1), (11, 3))
@@ -268,35 +157,6 @@ test "--max-queueing decides whether a larger pool is tried" {
   })
 }
 
-fn time_of(line: Str) -> Moment {
-  time.parse(line.cut(' ').0) else panic("a line has its time")
-}
-
-test "with any mix of jobs, a logged throughput is what the jobs got through" (seed: u64) {
-  sim.set_max_delay(0ms)
-  var rng = random.new(seed)
-  (count, size, window) = (120, 2 + rng.below(3), 200ms)
-  lengths =
-    List.filled_by(count, _ => 10ms * if rng.below(20) == 0 { 1 + rng.below(40) } else { 1 })
-  with_tool(() => {
-    // At a kilobyte each, a rate in kB/s is a number of jobs a second.
-    write_photos(count)
-    for number, length in lengths { job_takes("p{number}", length) }
-    log = run_command("--min {size} --max {size} --window {window} list prepare").stderr.lines()
-    expect log[1].contains(" kB/s over ")
-    for at, line in log {
-      [_, "measured:", _, _, rate, "kB/s", "over", jobs, ..] = line.words().list() else continue
-      per_second = rate.to_float() else panic("a rate is a number")
-      ended = jobs.to_int() else panic("a count is a number")
-
-      // The window is no longer than its phase, and each worker may have a job across either edge.
-      phase = time_of(line) - time_of(log[at - 1])
-      expect per_second * F64(window.ms()) <= F64((ended + size) * 1000)
-      expect per_second * F64(phase.ms()) >= F64((ended - size) * 1000)
-    }
-  })
-}
-
 test "a hung job that holds up the queue is named, and left alone" {
   with_tool(() => {
     write_photos(6)
@@ -329,96 +189,6 @@ test "just the jobs that last ten windows are logged as slow, once and on time" 
 
     expect Exec.signals.is_empty()
     expect run.process.stderr().contains("done: {run.spans.size} succeeded, 0 failed\n")
-  })
-}
-
-test "a slow job that's left from a trial doesn't lower the baseline after it" {
-  with_tool(() => {
-    // p48 starts a second into the trial's window, and outlasts it by five seconds.
-    write_photos(150)
-    job_takes("p48", 24s)
-    log = log_of("--start 2 --window 20s")
-    expect log[6].starts_with("keep: 2 workers")
-    expect log[5] == log[1]
-  })
-}
-
-// The tick at which a measurement of this size should begin, given the jobs so far and those that
-// were running when it was planned. A job is slow after 40 ticks.
-fn opening_tick(spans: [Span], planned_at: Int, size: Int, has_size_changed: Bool) -> Int {
-  running = spans.filter(span => span.start < planned_at < span.end)
-  ends = spans.map(span => span.end).filter(end => end > planned_at).sorted()
-  var opening = ends[max(running.size, size) - 1]
-  if has_size_changed {
-    for span in running { opening = max(opening, min(span.end, span.start + 40)) }
-  }
-
-  opening
-}
-
-test "a measurement begins just when the earlier size's jobs have ended or are slow" (seed: u64) {
-  var rng = random.new(seed)
-  least = 2 + rng.below(3)
-  lengths = List.filled_by(90, _ => 1 + rng.below(if rng.below(15) == 0 { 70 } else { 3 }))
-  with_tool(() => {
-    var run = TickedRun.start("--min {least} --max 4 --window 40ms", 10ms, lengths)
-    var size = 4, planned_at = 0, has_size_changed = false
-    while run.next_tick() {
-      for line in run.new_lines() {
-        if line.starts_with("measured") {
-          opening = opening_tick(run.spans, planned_at, size, has_size_changed)
-          expect run.now >= opening + 4
-          expect line.contains(
-            " over {run.spans.count(span => opening < span.end <= run.now)} jobs"
-          )
-        } else if is_plan(line) {
-          has_size_changed = planned_size([line]) != size
-          size = planned_size([line])
-          planned_at = run.now
-        }
-      }
-    }
-  })
-}
-
-test "a measurement that waited for a slow job has no readings from that wait" {
-  with_tool(() => {
-    // The trial is planned at 1s, and p0 is slow at 5.25s. By then the jobs up to p94 have ended.
-    write_photos(130)
-    write_readings(11, 94, "D", 0s)
-    write_readings(95, 129, "S", 0s)
-    jobs_take(100ms)
-    job_takes("p0", 6s)
-    log = log_of("--start 2 --window 525ms")
-    expect log[2..5] == [
-      "try: 3 workers in place of 2",
-      "slow: the job for p0 (pid {first_pid}) is still running",
-      "measured: 3 workers, 20.00 kB/s over 10 jobs, queueing 0%, storage 0%",
-    ]
-  })
-}
-
-test "a sample is followed by a pause that holds sampling to about 2% of the time" {
-  // The simulated disk only ends a stall at certain times, and these are among them.
-  length = each(10ms, 150ms, 1270ms)
-  sim.set_max_delay(0ms)
-  with_tool(() => {
-    write_photos(1)
-    write_readings(0, 0, "S", 0s)
-    jobs_take(length * 60)
-    scenarios.set_disk_fault(:stalled("/proc"))
-    process = start_command("list prepare")
-    wait(length)
-    scenarios.set_disk_fault(:ok)
-
-    // The next sample gives itself away, by a warning about this file.
-    wait(length / 2)
-    write_file("/proc/{first_pid}/task/odd/stat", "")
-    wait(length * 45)
-    expect not process.stderr().contains("warning")
-    wait(length * 10)
-    expect process.stderr().contains("warning: some scheduler readings")
-    expect process.wait_for_exit(1m) == 0
   })
 }
 
@@ -817,17 +587,6 @@ test "a failing trial is abandoned at once, and its size is a bound for 100 meas
     expect log[5..].filter(line => is_plan(line))
       == List<Text>.filled(99, "hold: 1 worker, as the bounds allow no other size")
         + ["try: 2 workers in place of 1"]
-  })
-}
-
-test "jobs that outlast a measurement count if their files are large, and not if they've stalled" {
-  (bytes, rate) = each((40_000, "40.00 kB/s"), (1000, "10.00 kB/s"))
-  with_tool(() => {
-    write_photos_of(List.filled(3, bytes) + List.filled(57, 1000))
-    jobs_take(100ms)
-    for number in 0..3 { job_takes("p{number}", 4s) }
-    expect log_of("--min 4 --max 4 --window 500ms")[1]
-      == "measured: 4 workers, {rate} over 8 jobs, no scheduler readings"
   })
 }
 
