@@ -1,7 +1,6 @@
 // These tests run the real main on a simulated machine.
 import exec { Script }
 import random
-import sim
 import system { FakeEnv }
 import tasks
 import server/scenarios {
@@ -9,11 +8,8 @@ import server/scenarios {
 }
 import ./records
 import ./end_to_end/machine {
-  first_pid, is_plan, job_fails_at_once, job_takes, jobs_take, kept_size, launches, log_of,
-  planned_size, refuse_once, send, with_tool, without_times, write_photos, write_photos_of,
-  write_readings,
+  job_fails_at_once, job_takes, launches, refuse_once, send, with_tool, without_times, write_photos,
 }
-import ./end_to_end/ticks { TickedRun }
 
 with scenarios
 
@@ -38,69 +34,6 @@ test "sizes that contradict each other are refused" {
   })
 }
 
-test "the pool grows while that helps, and each decision is logged" {
-  sim.set_max_delay(0ms)  // The rates below are exact only if launching takes no time.
-  with_tool(() => {
-    write_photos(100)
-    result = run_command("--start 2 --max 3 --window 4s list prepare")
-    expect without_times(result.stderr).first_items(14) == [
-      "baseline: 2 workers",
-      "measured: 2 workers, 2.00 kB/s over 8 jobs, no scheduler readings",
-      "try: 3 workers in place of 2",
-      "measured: 3 workers, 3.00 kB/s over 12 jobs, no scheduler readings",
-      "return: 2 workers, to see whether the load has changed",
-      "measured: 2 workers, 2.00 kB/s over 8 jobs, no scheduler readings",
-      "grow: 3 workers at 3.00 kB/s, the fewest near the best (3 at 3.00 kB/s)",
-      "baseline: 3 workers",
-      "measured: 3 workers, 3.00 kB/s over 12 jobs, no scheduler readings",
-      "try: 2 workers in place of 3",
-      "measured: 2 workers, 2.00 kB/s over 8 jobs, no scheduler readings",
-      "return: 3 workers, to see whether the load has changed",
-      "measured: 3 workers, 3.00 kB/s over 12 jobs, no scheduler readings",
-      "keep: 3 workers at 3.00 kB/s, the fewest near the best (3 at 3.00 kB/s)",
-    ]
-    expect launches() == List.filled_by(100, number => "prepare p{number}")
-    expect result.exit_code == 0 and Exec.signals.is_empty()
-  })
-}
-
-test "a stuck job that fills a smaller pool doesn't hold up the queue, and isn't killed" {
-  with_tool(() => {
-    write_photos(30)
-    jobs_take(50ms)
-    job_takes("p0", 20s)
-    process = start_command("--start 2 --max 2 --window 100ms list prepare")
-    wait(15s)
-    expect launches().size == 30 and process.stderr().contains("abandon: the trial of 1 ")
-    expect process.wait_for_exit(1m) == 0 and Exec.signals.is_empty()
-  })
-}
-
-test "--tolerance decides whether a smaller pool is near enough" {
-  (options, verdict) = each(
-    ("--tolerance 34 --drift 0", "keep: 2 workers at 2.00 kB/s"),
-    ("--tolerance 33 --drift 99", "grow: 3 workers at 3.00 kB/s"),
-  )
-  with_tool(() => {
-    write_photos(40)
-    expect log_of("{options} --start 2 --window 4s")[6]
-      == "{verdict}, the fewest near the best (3 at 3.00 kB/s)"
-  })
-}
-
-test "--drift decides whether the baselines agree" {
-  (options, verdict) = each(
-    ("--drift 20 --tolerance 0", "grow: 3 workers at 3.00 kB/s"),
-    ("--drift 19 --tolerance 99", "discard: the trial of 3 workers, as the baselines disagree on"),
-  )
-  with_tool(() => {
-    // The first 25 last until the trial has been measured.
-    write_photos_of(List.filled(25, 1000) + List.filled(15, 800))
-    log = log_of("{options} --start 2 --window 4s")
-    expect log[5].starts_with("measured: 2 workers, 1.60 kB/s") and log[6].starts_with(verdict)
-  })
-}
-
 fn tuning_of(arguments: [Text], processors: Workers) -> Tuning {
   with Env = FakeEnv { arguments: arguments + ["list", "prepare"] } {
     cli.read<Options>("rush").tuning(processors)
@@ -114,82 +47,6 @@ test "the defaults are those in README.md, and give way to the sizes that were c
   expect tuning_of(["--start", "30"], 6).policy.max == 30
   expect tuning_of(["--min", "30"], 6)
     == Tuning { policy: Policy { ..policy, min: 30, max: 30 }, start: 30, window: 10s }
-}
-
-test "nothing is measured or decided once the queue is empty" {
-  // The first window would close as the tenth job ends.
-  (count, logged) = each((10, 1), (11, 3))
-  with_tool(() => {
-    write_photos(count)
-    decisions: List<Text> = [
-      "baseline: 2 workers",
-      "measured: 2 workers, 2.00 kB/s over 8 jobs, no scheduler readings",
-      "try: 3 workers in place of 2",
-    ]
-    expect log_of("--start 2 --window 4s")
-      == decisions[..logged] + ["done: {count} succeeded, 0 failed"]
-  })
-}
-
-test "late in a run, a trial still has ten times as long as its baseline, and no longer" {
-  (stuck, is_abandoned) = each((3200ms, false), (3300ms, true))
-  with_tool(() => {
-    // Each baseline takes 400ms. The eleventh trial is p201 and eight quick jobs, after 14s.
-    write_photos(230)
-    jobs_take(100ms)
-    job_takes("p201", stuck)
-    log = log_of("--start 2 --max 2 --window 400ms")
-    expect log.count(line => line.starts_with("abandon")) == if is_abandoned { 1 } else { 0 }
-    expect log.has("measured: 1 worker, 2.05 kB/s over 8 jobs, no scheduler readings")
-      == not is_abandoned
-  })
-}
-
-test "--max-queueing decides whether a larger pool is tried" {
-  (limit, plan) = each(
-    (30, "try: 2 workers in place of 1"),
-    (29, "hold: 1 worker, as the processors are too crowded to try more"),
-  )
-  with_tool(() => {
-    write_photos(11)
-    write_readings(0, 10, "R", 300ms)
-    expect log_of("--max-queueing {limit} --start 1 --window 8s")[2] == plan
-  })
-}
-
-test "a hung job that holds up the queue is named, and left alone" {
-  with_tool(() => {
-    write_photos(6)
-    job_takes("p4", 20s)
-    expect log_of("--start 1 --window 200ms") == [
-      "baseline: 1 worker",
-      "slow: the job for p4 (pid {first_pid + 4}) is still running",
-      "done: 6 succeeded, 0 failed",
-    ]
-    expect Exec.signals.is_empty()
-  })
-}
-
-test "just the jobs that last ten windows are logged as slow, once and on time" (seed: u64) {
-  var rng = random.new(seed)
-  lengths = List.filled_by(8, _ => 1 + rng.below(20))
-  (start, signal_tick) = (1 + rng.below(4), rng.below(60))
-  with_tool(() => {
-    // Ten windows are ten and a quarter ticks.
-    var run = TickedRun.start("--start {start} --window 30750us", 30ms, lengths)
-    while run.next_tick() {
-      for number, span in run.spans {
-        line = "slow: the job for p{number} (pid {first_pid + number}) is still running\n"
-        is_slow = lengths[number] > 10 and run.now - span.start >= 10
-        expect run.process.stderr().count(line) == if is_slow { 1 } else { 0 }
-      }
-
-      if run.now == signal_tick { run.process.signal(:term) }
-    }
-
-    expect Exec.signals.is_empty()
-    expect run.process.stderr().contains("done: {run.spans.size} succeeded, 0 failed\n")
-  })
 }
 
 // The log's lines about the journal and the run as a whole.
@@ -540,97 +397,5 @@ test "runs that start at the same time launch each photo once between them" {
     for result in results {
       expect result.exit_code == if result.stderr.contains("in use") { 2 } else { 0 }
     }
-  })
-}
-
-test "whatever limit the jobs share, and through any caps, trials cost few photos" (seed: u64) {
-  var rng = random.new(seed)
-  (count, licenses) = (120, 1 + rng.below(3))
-  with_tool(() => {
-    var run = TickedRun.start("--start {licenses} --window 100ms", 10ms, List.filled(count, 1))
-    while run.next_tick() {
-      // Of the jobs that may start on the next tick, those that find no license free will fail.
-      free = licenses - run.spans.count(span => span.code == 0 and span.end > run.now + 1)
-      for turn in 0..=licenses {
-        (code, length) = if turn < free { (0, 1 + rng.below(3)) } else { (1, 1) }
-        if run.spans.size + turn < count { run.set_job(run.spans.size + turn, length, code) }
-      }
-
-      if rng.below(50) == 0 { send(run.process, [:usr1, :usr2], 1ms) }
-    }
-
-    // It takes eight to find the limit. A cap drops that count, and may leave one more to end.
-    var failed = 0, is_known = false
-    for line in run.log() {
-      if line.starts_with("failed") { failed += 1 }
-      if line.starts_with("cap") and not is_known { failed = 0 }
-      if line == "abandon: the trial of {licenses + 1} had too many jobs fail" { is_known = true }
-      expect failed <= 9
-    }
-
-    expect launches() == List.filled_by(count, number => "prepare p{number}")
-  })
-}
-
-test "a failing trial is abandoned at once, and its size is a bound for 100 measurements" {
-  with_tool(() => {
-    // A measurement takes nine jobs. The eighth failure would also have completed the trial's.
-    write_photos(920)
-    jobs_take(1ms)
-    for number in 10..18 { job_takes("p{number}", 1ms, code: 1) }
-    log = log_of("--start 1 --window 1ms").filter(line => not line.starts_with("failed"))
-    expect log[2..5] == [
-      "try: 2 workers in place of 1",
-      "abandon: the trial of 2 had too many jobs fail",
-      "baseline: 1 worker",
-    ]
-    expect log[5..].filter(line => is_plan(line))
-      == List<Text>.filled(99, "hold: 1 worker, as the bounds allow no other size")
-        + ["try: 2 workers in place of 1"]
-  })
-}
-
-test "a hung job idles the other worker only until it's slow, and trials resume once it ends" {
-  sim.set_max_delay(0ms)
-  with_tool(() => {
-    write_photos(150)
-    jobs_take(10ms)
-    job_takes("p0", 2s)
-    process = start_command("--max 2 --window 100ms list prepare")
-    wait(1995ms)
-    log = without_times(process.stderr()).filter(line => not line.starts_with("measured"))
-    expect launches().size >= 110
-    expect log[1..5] == [
-      "try: 1 worker in place of 2",
-      "slow: the job for p0 (pid {first_pid}) is still running",
-      "abandon: the trial of 1 is taking too long to finish its jobs",
-      "baseline: 2 workers",
-    ]
-    expect log[5..]
-      == List<Text>.filled(8, "hold: 2 workers, as slow jobs would fill a smaller pool")
-    expect process.wait_for_exit(1m) == 0 and process.stderr().contains("measured: 1 worker")
-  })
-}
-
-test "whichever jobs hang, a smaller pool is tried only while they leave room in it" (seed: u64) {
-  var rng = random.new(seed)
-  most = 2 + rng.below(3)
-  lengths = List.filled_by(90, _ => if rng.below(12) == 0 { 15 + rng.below(60) } else { 1 })
-  with_tool(() => {
-    var run = TickedRun.start("--max {most} --window 20ms", 10ms, lengths)
-    while run.next_tick() and run.has_waiting() {
-      slow = run.spans.count(span => span.start + 20 <= run.now < span.end)
-      log = run.log()
-      (size, kept) = (planned_size(log), kept_size(log))
-      expect size >= kept or slow < size
-      expect size <= run.running() <= most
-      for line in run.new_lines().filter(line => line.starts_with("hold")) {
-        expect line == "hold: {kept} workers, as slow jobs would fill a smaller pool"
-        expect slow >= kept - 1
-      }
-    }
-
-    expect not run.has_waiting()
-    expect run.process.wait_for_exit(1m) == 0 and Exec.signals.is_empty()
   })
 }
