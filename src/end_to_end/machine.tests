@@ -3,8 +3,10 @@
 import exec { Script }
 import sim
 import unix
-import server/scenarios { HostProcess, run_command, wait, write_file }
+import server/scenarios { HostProcess, read_file, run_command, wait, write_file }
 import /src/main
+import /src/records
+import /src/states { State }
 
 with scenarios
 
@@ -59,6 +61,24 @@ pub fn write_readings(first: Int, last: Int, state: Str, queued: Duration) {
     write_file("{folder}/schedstat", "0 {queued.micros() * 1000} 0\n")
     write_file("{folder}/children", "")
   }
+}
+
+// Lists p0, p1 and so on, and gives them these states in the journal j.
+pub fn write_journal(earlier: [State]) {
+  write_photos(earlier.size)
+  var bytes = copy records.heading.bytes
+  for number, state in earlier {
+    if state is not :waiting { bytes.extend(records.encode("p{number}", state)) }
+  }
+
+  write_file("j", bytes)
+}
+
+// What the journal j says of each photo in the list, as in "succeeded failed waiting".
+pub fn saved_states() -> Text {
+  known = records.parse(scenarios.read_file_bytes("j") else []).states
+  list = read_file("list") else panic("there's a list")
+  list.words().map(name => known.get(name).name).join(" ")
 }
 
 // Sends each signal after a pause of its own.
