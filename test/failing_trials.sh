@@ -1,17 +1,11 @@
 #!/bin/sh
-# Has the built program, $PROGRAM, tune real jobs that fail. It runs in an empty folder.
-set -eu
+# Has rush tune real jobs that fail.
+. "$(dirname "$0")/helpers.sh"
 trap '[ $? = 0 ] || grep -v " failed: " log' EXIT
 
-# run_failing ARGUMENT...
-run_failing() {
-  status=0
-  "$PROGRAM" --start 4 --min 4 --max-queueing 100000 "$@" 2> log || status=$?
-  [ $status = 1 ]
-}
+run_from_four() { run --start 4 --min 4 --max-queueing 100000 "$@"; }
 
-seq 400 > list
-xargs truncate -s 100000 < list
+list_files 400 100000
 
 # The jobs share four licenses, and a fifth fails at once. That's tried only once. Taking a
 # license starts no process, so that failing is far quicker than succeeding even on a busy machine.
@@ -27,7 +21,7 @@ done
 exit 1
 END
 seq 200 > half
-run_failing --max 8 --window 2s half sh job
+expect_exit 1 run_from_four --max 8 --window 2s half sh job
 sort -n started | cmp - half
 failed=$(grep -c ' failed: ' log)
 [ $failed -ge 8 -a $failed -le 20 ]
@@ -36,7 +30,8 @@ failed=$(grep -c ' failed: ' log)
 [ "$(grep -o 'hold: .*' log | uniq)" = 'hold: 4 workers, as the bounds allow no other size' ]
 
 # Half of these fail at any size, which is no fault of the trial.
-run_failing --max 5 --window 500ms --drift 100 list sh -c 'sleep .04; [ $(($1 % 2)) = 0 ]' job
+expect_exit 1 run_from_four --max 5 --window 500ms --drift 100 list \
+  sh -c 'sleep .04; [ $(($1 % 2)) = 0 ]' job
 if grep abandon: log; then exit 1; fi
 grep -q 'try: 5 workers in place of 4' log
 grep -q 'return: 4 workers' log

@@ -1,16 +1,10 @@
 #!/bin/sh
-# Kills and starves the built program, $PROGRAM, as it keeps a journal. It runs in an empty folder.
-set -eu
+# Kills and starves rush as it keeps a journal.
+. "$(dirname "$0")/helpers.sh"
 rush=
 trap '[ $? = 0 ] || { tail log; [ -z "$rush" ] || kill -9 $rush; }' EXIT
 
 show() { "$PROGRAM" --journal j --show "$1" list; }
-
-# run ARGUMENT...: leaves the exit code in $status.
-run() {
-  status=0
-  "$PROGRAM" --journal j "$@" > out 2> log || status=$?
-}
 
 kill_run() {
   kill -9 $rush
@@ -23,18 +17,18 @@ printf 'a\nb\nc\nd\ne\n' > list
 "$PROGRAM" --journal j --max 1 list \
   sh -c '[ $1 != c ] || { touch ready; exec sleep 60; }; [ $1 != a ]' job 2> log &
 rush=$!
-for _ in $(seq 400); do [ -e ready ] || sleep 0.05; done
-run list echo
-test $status = 2 -a ! -s out
+wait_for test -e ready
+expect_exit 2 run --journal j list echo
+test ! -s out
 grep -q 'in use' log
 [ "$(show unfinished)" = c ]
 kill_run
-run --max 1 list echo
-test $status = 1 -a "$(xargs < out)" = 'd e'
+expect_exit 1 run --journal j --max 1 list echo
+test "$(xargs < out)" = 'd e'
 grep -q 'journal: 1 succeeded, 1 failed, 1 unfinished, 2 waiting' log
 grep -q 'journal: 3 succeeded, 1 failed, 1 unfinished, 0 waiting' log
-run --retry-unfinished list echo
-test $status = 1 -a "$(cat out)" = c -a "$(show failed)" = a
+expect_exit 1 run --journal j --retry-unfinished list echo
+test "$(cat out)" = c -a "$(show failed)" = a
 
 # Runs are killed at any point. The last photo keeps each one alive until then.
 rm j
@@ -50,7 +44,7 @@ for hundredths in 1 2 3 4 5 6 7 8 9; do
   unfinished=$(show unfinished | wc -l)
   test $unfinished -le $most
 done
-run list echo
+run --journal j list echo || true  # It exits with 1 if any item was left unfinished.
 sort ran out > all
 [ -z "$(uniq -d all)$(show succeeded | sort | comm -23 - all)" ]
 { show succeeded; show unfinished; } | sort -n | cmp - list
@@ -62,13 +56,13 @@ seq 100 > list
 grep -qx 'exit 1' log
 [ "$(grep -c "warning: the journal can't be written: " log)" = 1 ]
 grep -x '[0-9]*' log > ran
-run list echo
+run --journal j list echo || true  # It exits with 1 if any item was left unfinished.
 sort -n ran out | cmp - list
 
 # Records are still written, and taken back, when the descriptors have run out.
 rm j
 seq 30 > list
-(ulimit -n 30; exec "$PROGRAM" --journal j --min 30 list sh -c 'sleep .2; echo $1' job) > out 2> log
+run_with_descriptors 30 --journal j --min 30 list sh -c 'sleep .2; echo $1' job
 grep -q "couldn't start: too many files are open" log
 sort -n out | cmp - list
 show succeeded | cmp - list
@@ -77,8 +71,6 @@ show succeeded | cmp - list
 for make in mkfifo 'truncate -s 1T'; do
   rm j
   $make j
-  run list echo
-  test $status = 2
-  run --show waiting list
-  test $status = 2
+  expect_exit 2 run --journal j list echo
+  expect_exit 2 run --journal j --show waiting list
 done

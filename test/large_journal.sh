@@ -1,6 +1,6 @@
 #!/bin/sh
-# Has the built program, $PROGRAM, open a journal of a million photos. It runs in an empty folder.
-set -eu
+# Has rush open a journal of a million photos.
+. "$(dirname "$0")/helpers.sh"
 command -v python3 > /dev/null || { echo 'it needs python3' > "$SKIP_FILE"; exit 0; }
 
 # A million real jobs would take too long, so this writes their records.

@@ -1,49 +1,44 @@
 #!/bin/sh
-# Signals the built program, $PROGRAM, while its jobs have filled the pipe that they share with its
-# log. It runs in an empty folder.
-set -eu
+# Signals rush while its jobs have filled the pipe that they share with its log.
+. "$(dirname "$0")/helpers.sh"
 
-seq 10 > list
-xargs truncate -s 1000 < list
+list_files 10 1000
 mkfifo pipe
-
-wait_for() { timeout 20 sh -c "until $1; do sleep 0.02; done"; }
 
 # The reader is paused until there's a file named resume, and the jobs last until one named go.
 start() {
   rm -f resume go
   : > started
   : > log
-  { wait_for '[ -e resume ]'; cat > log; } < pipe &
+  { wait_for test -e resume; cat > log; } < pipe &
   reader=$!
   "$PROGRAM" --min 4 --max 4 list \
     sh -c 'echo $1 >> started; seq 20000; until [ -e go ]; do sleep 0.05; done' job > pipe 2>&1 &
   rush=$!
   trap 'kill -9 $rush $reader 2> /dev/null || true; grep -a : log' EXIT
-  wait_for '[ $(wc -l < started) = 4 ]'
+  wait_for has_lines started . 4
   sleep 0.5
 }
 
 resume_reader() {
   sleep 1
   touch resume
-  wait_for 'grep -q stopping: log'
+  wait_for grep -q stopping: log
   sleep 0.8
 }
 
 # expect_done TOTALS
 expect_done() {
-  wait_for 'grep -q done: log'
-  status=0
-  wait $rush || status=$?
+  wait_for grep -q done: log
+  expect_exit $((128 + signal)) wait $rush
   wait $reader
-  [ "$(kill -l $status)" = $signal ]
   grep -q "done: $1" log
   grep -q 'not launched: line 5 of the list onward' log
   trap - EXIT
 }
 
-for signal in TERM INT; do
+# These are SIGTERM and SIGINT.
+for signal in 15 2; do
   # Two quick signals count as one.
   start
   kill -$signal $rush

@@ -1,14 +1,12 @@
 #!/bin/sh
-# Checks what sampling 300 sleeping jobs costs the built program, $PROGRAM. It runs in an empty
-# folder.
-set -eu
+# Checks what sampling 300 sleeping jobs costs rush.
+. "$(dirname "$0")/helpers.sh"
 
-seq 300 > list
-xargs truncate -s 1000 < list
+list_files 300 1000
 "$PROGRAM" --min 300 --max 300 list sh -c '[ $1 != 300 ] || touch full; sleep 6; :' job 2> log &
 rush=$!
 trap 'kill -9 $rush 2> /dev/null || true' EXIT
-timeout 60 sh -c 'until [ -e full ]; do sleep 0.1; done'
+wait_up_to 60 test -e full
 
 ticks() { awk '{ print $14 + $15 }' /proc/$rush/stat; }
 before=$(ticks)

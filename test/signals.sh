@@ -1,16 +1,6 @@
 #!/bin/sh
-# Stops the built program, $PROGRAM, with real signals. It runs in an empty folder.
-set -eu
-
-# wait_for TEST...: waits up to twenty seconds for the test to pass.
-wait_for() {
-  for _ in $(seq 200); do
-    if "$@"; then return; fi
-    sleep 0.1
-  done
-  echo "still not true: $*"
-  exit 1
-}
+# Stops rush with real signals.
+. "$(dirname "$0")/helpers.sh"
 
 cat > job <<'END'
 #!/bin/sh
@@ -34,10 +24,8 @@ start_and_signal() {
 }
 
 expect_stopped() {
-  status=0
-  wait $rush || status=$?
+  expect_exit 143 wait $rush
   trap - EXIT
-  test $status = 143
   test ! -e c.started
   grep -q 'not launched: line 3' log
 }
@@ -54,10 +42,8 @@ expect_stopped
 test -e a.aborted -a -e b.aborted
 
 # The first job sends the signal, long before a pool this wide is full.
-status=0
-seq 1000 | sh -c 'RUSH=$$ exec "$@"' sh \
-  "$PROGRAM" --start 1000 - sh -c '[ "$1" != 1 ] || kill $RUSH' job 2> log || status=$?
-test $status = 143
+seq 1000 | expect_exit 143 sh -c 'RUSH=$$ exec "$@"' sh \
+  "$PROGRAM" --start 1000 - sh -c '[ "$1" != 1 ] || kill $RUSH' job 2> log
 grep -q 'not launched: line ' log || { echo 'the signal did not stop the launches'; exit 1; }
 
 # From here on the work is done by a child of the job, as it is under `sh -c`. This one takes a

@@ -1,29 +1,26 @@
 #!/bin/sh
-# Runs the built program, $PROGRAM, with jobs that take far longer than the others. It runs in an
-# empty folder.
-set -eu
+# Runs rush with jobs that take far longer than the others.
+. "$(dirname "$0")/helpers.sh"
 trap '[ $? = 0 ] || tail log' EXIT
 
-seq 2 > list
-xargs truncate -s 1000 < list
+list_files 2 1000
 
 # The last job is named once, with its own pid, while it's still running.
-"$PROGRAM" --max 1 --window 100ms list \
-  sh -c '[ $1 = 1 ] || { echo $$ > pid; sleep 3; grep -c slow: log; }' job > out 2> log
+run --max 1 --window 100ms list \
+  sh -c '[ $1 = 1 ] || { echo $$ > pid; sleep 3; grep -c slow: log; }' job
 [ "$(cat out)" = 1 ]
 [ "$(grep -o 'slow: .*' log)" = "slow: the job for 2 (pid $(cat pid)) is still running" ]
 
 # A slow job keeps its worker, and isn't ended.
 seq 3 > list
-"$PROGRAM" --max 1 --window 100ms list sh -c '[ $1 != 2 ] || sleep 2; echo $1' job > out 2> log
+run --max 1 --window 100ms list sh -c '[ $1 != 2 ] || sleep 2; echo $1' job
 cmp out list
 grep -q 'slow: the job for 2 ' log
 
 # Filling this pool takes far longer than ten windows, and the first job is named meanwhile.
-seq 1000 > list
-xargs truncate -s 1000 < list
-"$PROGRAM" --start 1000 --window 1ms list \
-  sh -c 'case $1 in 1) sleep 2;; 999) grep -c "slow: the job for 1 " log;; esac' job > out 2> log
+list_files 1000 1000
+run --start 1000 --window 1ms list \
+  sh -c 'case $1 in 1) sleep 2;; 999) grep -c "slow: the job for 1 " log;; esac' job
 [ "$(cat out)" = 1 ]
 
 # The trial's first job is a long one, and the second baseline waits for it.
@@ -48,7 +45,7 @@ cat > job <<'END'
 if [ $1 = 1 ]; then until [ -e go ]; do sleep .05; done; else sleep .01; fi
 [ $1 != 150 ] || touch go
 END
-"$PROGRAM" --start 2 --max 2 --window 100ms list sh job 2> log
+run --start 2 --max 2 --window 100ms list sh job
 if sed -n '/ slow: /,$p' log | grep try:; then exit 1; fi
 [ "$(grep -o 'hold: .*' log | uniq)" = 'hold: 2 workers, as slow jobs would fill a smaller pool' ]
 tail -n 1 log | grep -q 'done: 150 succeeded, 0 failed'
