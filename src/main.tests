@@ -19,9 +19,15 @@ test "a bad list or a missing program is refused before anything runs" {
   })
 }
 
-test "sizes that contradict each other are refused" {
-  options =
-    each("--min 3 --max 2", "--min 0", "--min 2 --start 1", "--max 2 --start 3", "--window 0s")
+test "options that are out of range or contradict each other are refused" {
+  options = each(
+    "--min 3 --max 2",
+    "--min 0",
+    "--min 2 --start 1",
+    "--max 2 --start 3",
+    "--window 0s",
+    "--tolerance 101",
+  )
   with_tool(() => {
     expect run_command("{options} list prepare").exit_code == 2 and launches().is_empty()
   })

@@ -35,6 +35,18 @@ printf 'a\nb\n' > list
 expect_exit 0 run --max 1 list sh -c 'echo "start $1"; { sleep 0.3; echo "end $1"; } &' job
 [ "$(xargs < out)" = 'start a end a start b end b' ]
 
+# A job's first process says how it ended, though the job lasts as long as any of them.
+cat > job <<'END'
+echo $1
+case $1 in 1) exit 3;; 2) kill -9 $$;; 3) (sleep .3; echo "3 ends"; exit 1) & ;; 4) cat;; esac
+END
+list_files 4 1
+echo secret | expect_exit 1 run --max 1 list sh job
+printf '%s\n' 1 2 3 '3 ends' 4 | cmp - out
+cut -d ' ' -f 2- log > lines
+printf '%s\n' 'baseline: 1 worker' 'failed: the job for 1 exited with 3' \
+  'failed: the job for 2 was killed by signal 9' 'done: 2 succeeded, 2 failed' | cmp - lines
+
 # Jobs stay in the runner's session, so they share its part of the processors.
 session='cut -d " " -f 6 /proc/self/stat'
 expect_exit 0 run list sh -c "$session"

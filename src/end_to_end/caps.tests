@@ -3,7 +3,7 @@ import random
 import sim
 import server/scenarios { run_command, start_command, wait }
 import ./machine {
-  job_takes, jobs_take, kept_size, launches, planned_size, send, with_tool, without_times,
+  is_plan, job_takes, jobs_take, kept_size, launches, planned_size, send, with_tool, without_times,
   write_photos,
 }
 import ./ticks { TickedRun }
@@ -53,6 +53,17 @@ test "each further SIGUSR1 halves the pool again, down to one worker or --min" {
       "baseline: {smallest}",
       "done: 10 succeeded, 0 failed",
     ]
+  })
+}
+
+test "a cap stops at --min, even where half the pool would be less" {
+  with_tool(() => {
+    write_photos(12)
+    process = start_command("--min 3 --start 8 --max 8 list prepare")
+    send(process, [:usr1, :usr1, :usr1], 300ms)
+    expect process.wait_for_exit(1m) == 0
+    expect without_times(process.stderr()).filter(line => not is_plan(line))
+      == ["cap: 4 workers", "cap: 3 workers", "cap: 3 workers", "done: 12 succeeded, 0 failed"]
   })
 }
 

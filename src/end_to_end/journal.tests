@@ -143,6 +143,18 @@ test "a journal that can't be opened or read is refused, and left as it was" {
   })
 }
 
+test "a journal that has had one byte written over is refused, and left as it was" {
+  with_tool(() => {
+    expect run_command("--journal j list prepare").exit_code == 0
+    var bytes = scenarios.read_file_bytes("j") else panic("the run made it")
+    bytes[30] = 'X'
+    write_file("j", bytes)
+    expect run_command("--journal j list prepare")
+      == CommandResult { exit_code: 2, stderr: "rush: j is damaged\n" }
+    expect launches().size == 3 and scenarios.read_file_bytes("j") == bytes
+  })
+}
+
 test "a journal is in use during a run, and not once that's killed" {
   with_tool(() => {
     process = start_command("--journal j --max 1 list prepare")

@@ -21,6 +21,15 @@ test "the list may come from standard input, and no path passes for an option" {
   })
 }
 
+test "only empty lines and exact repeats are skipped" {
+  with_tool(() => {
+    list = "-x\n+y\n\n@z\na\n./a\na\nd/./e\n b "
+    expect run_command("--max 1 - prepare --max", input: list).exit_code == 0
+    expect launches()
+      == ["./-x", "./+y", "./@z", "a", "./a", "d/./e", " b "].map(path => "prepare --max {path}")
+  })
+}
+
 test "a job gets its path as it's listed, or with ./ if that's needed" (choices: List<u8>) {
   pieces: List<Text> = ["/", "/.", ".", "a", "-", "+", "@", " ", "\\", ":", "é"]
   name = choices.first_items(12).map(choice => copy pieces[choice % pieces.size]).join("") + "x"

@@ -82,6 +82,22 @@ test "a second signal ends the running jobs, unless it's a hangup or comes with 
   })
 }
 
+test "a second hangup changes nothing in the log" {
+  with_tool(() => {
+    write_photos(5)
+    jobs_take(2s)
+    process = start_command("--start 2 list prepare")
+    send(process, [:hup, :hup], 800ms)
+    expect process.wait_for_exit(1m) == 129
+    expect without_times(process.stderr()) == [
+      "baseline: 2 workers",
+      "stopping: waiting for 2 running jobs. Signal again to end them",
+      "done: 2 succeeded, 0 failed",
+      "not launched: line 3 of the list onward",
+    ]
+  })
+}
+
 test "however rush is held up, signals within half a second abort nothing" (seed: u64) {
   var rng = random.new(seed)
   kinds: List<unix.SignalKind> = [:int, :term]

@@ -1,10 +1,10 @@
 // The experiments: what's tried, what's kept, and when a trial is abandoned.
 import random
 import sim
-import server/scenarios { run_command }
+import server/scenarios { run_command, start_command, wait }
 import ./machine {
-  is_plan, job_takes, jobs_take, launches, log_of, send, with_tool, without_times, write_photos,
-  write_photos_of, write_readings,
+  is_plan, job_takes, jobs_take, launches, log_of, planned_size, send, with_tool, without_times,
+  write_photos, write_photos_of, write_readings,
 }
 import ./ticks { TickedRun }
 
@@ -33,6 +33,62 @@ test "the pool grows while that helps, and each decision is logged" {
     ]
     expect launches() == List.filled_by(100, number => "prepare p{number}")
     expect result.exit_code == 0 and Exec.signals.is_empty()
+  })
+}
+
+// Returns the log's first eight lines, without their figures. A job's length may depend on the log
+// as it was just before the job began.
+fn first_decisions(options: Str, job_length: fn([Text]) -> Duration) -> List<Text> {
+  sim.set_max_delay(0ms)
+  write_photos(400)
+  jobs_take(100ms)
+  process = start_command("{options} --max 3 --window 500ms list prepare")
+  var log = List<Text>()
+  while log.size < 8 {
+    wait(10ms)
+    log = without_times(process.stderr())
+    jobs_take(job_length(log))
+  }
+
+  log.first_items(8).map(line => copy line.cut(',').0.cut_text(" at ").0)
+}
+
+test "the pool shrinks if its jobs only take turns" {
+  with_tool(() => {
+    expect first_decisions("--start 3 --tolerance 25 --drift 50", log => 100ms * planned_size(log))
+      == [
+        "baseline: 3 workers",
+        "measured: 3 workers",
+        "try: 2 workers in place of 3",
+        "measured: 2 workers",
+        "return: 3 workers",
+        "measured: 3 workers",
+        "shrink: 2 workers",
+        "baseline: 2 workers",
+      ]
+  })
+}
+
+test "a larger pool is kept if the load is steady, and tried again if the jobs have slowed" {
+  (on_return, verdict, plan) = each(
+    (100ms, "grow: 3 workers", "baseline: 3 workers"),
+    (300ms, "discard: the trial of 3 workers", "try: 3 workers in place of 2"),
+  )
+  with_tool(() => {
+    log = first_decisions("--min 2 --start 2", so_far => {
+      if so_far.any(line => line.starts_with("return")) { on_return } else { 100ms }
+    })
+
+    expect log == [
+      "baseline: 2 workers",
+      "measured: 2 workers",
+      "try: 3 workers in place of 2",
+      "measured: 3 workers",
+      "return: 2 workers",
+      "measured: 2 workers",
+      copy verdict,
+      copy plan,
+    ]
   })
 }
 
