@@ -27,9 +27,12 @@ pub type Outcome =
   | failed(LogLine)
   | unknown(LogLine)  // Its start broke off.
 
-// `pid` is the user's program, and not its helper. `slow_at` is none once that time has been noted,
-// and `is_slow` says whether the job was still running then.
-data Running { pid: Int, slow_at: MonotonicTime?, is_slow: Bool = false }
+// `pid` is the user's program, and not its helper.
+data Running { pid: Int, pace: Pace }
+
+// A job is on time until `newly_slow` finds that its time is up. It's then slow, unless it has
+// ended already and that just hasn't been reported. Such a job is neither on time nor slow.
+type Pace = on_time(slow_at: MonotonicTime) | slow | ended
 
 pub type Jobs {
   recipe: Recipe,
@@ -76,7 +79,8 @@ pub fn Jobs.launch(edit self, item: Item, now: MonotonicTime) -> Launch {
 
   // `now` won't do here, since it's from before the pool was filled, which can take seconds.
   if @processes.child(job) is some(child) {
-    @running[job] = Running { pid: Exec.pid(child), slow_at: Clock.monotonic() + @slow_after }
+    pid = Exec.pid(child)
+    @running[job] = Running { pid, pace: :on_time(Clock.monotonic() + @slow_after) }
   }
 
   launch
@@ -122,40 +126,41 @@ pub fn Jobs.next_ended(edit self) -> (Job, Outcome)? {
   (job, outcome_of(result.status))
 }
 
-// The lines in the list of the running jobs that aren't slow yet.
-pub fn Jobs.lines_not_slow(self) -> Set<Int> {
+// The lines in the list of the jobs that are on time.
+pub fn Jobs.lines_on_time(self) -> Set<Int> {
   var lines = Set<Int>()
   for job, process in @running {
-    if process.slow_at is not none { lines.add(job.item.line) }
+    if process.pace is :on_time(_) { lines.add(job.item.line) }
   }
 
   lines
 }
 
+pub fn Jobs.slow_count(self) -> Size { @running.count((_, process) => process.pace is :slow) }
+
 pub fn Jobs.next_slow_time(self) -> MonotonicTime {
-  @running.filter_map((_, process) => process.slow_at).min() else MonotonicTime.distant_future()
+  var next = MonotonicTime.distant_future()
+  for _, process in @running {
+    if process.pace is :on_time(slow_at) { next = min(next, slow_at) }
+  }
+
+  next
 }
 
 // Returns the jobs that have become slow since the last call, with their pids.
 pub fn Jobs.newly_slow(edit self, now: MonotonicTime) -> List<(Job, Int)> {
   var slow = List<(Job, Int)>()
   for job, edit process in @running {
-    if process.slow_at is some(time) and time <= now {
-      process.slow_at = none
-
+    if process.pace is :on_time(slow_at) and slow_at <= now {
       // While the pool is being filled, jobs end without being reported.
-      if @processes.child(job) is some(child) and not Exec.has_ended(child) {
-        process.is_slow = true
-        slow.push((job, process.pid))
-      }
+      is_running = @processes.child(job) is some(child) and not Exec.has_ended(child)
+      process.pace = if is_running { :slow } else { :ended }
+      if is_running { slow.push((job, process.pid)) }
     }
   }
 
   slow
 }
-
-// How many of the jobs that `newly_slow` has returned are still running.
-pub fn Jobs.slow_count(self) -> Size { @running.count((_, process) => process.is_slow) }
 
 // Ends every job, finished or not.
 pub fn Jobs.abort(edit self) { @processes.stop_all() }

@@ -79,6 +79,6 @@ spec fn Runner.has_new_phase(self, earlier: Meter, now: MonotonicTime) -> Bool {
     and if @tuner.size() == earlier.size {
       @meter == Meter(@tuner.size(), @pool.running, @window, earlier.holdovers())
     } else {
-      @meter == Meter(@tuner.size(), @pool.running, @window, @jobs.lines_not_slow())
+      @meter == Meter(@tuner.size(), @pool.running, @window, @jobs.lines_on_time())
     }
 }

@@ -67,7 +67,7 @@ fn Runner.begin_phase(edit self, now: MonotonicTime) {
   log(report.plan(@tuner))
 
   // If the size is the same, there are only holdovers if a cap has cut short the wait for them.
-  holdovers = if @tuner.size() != @meter.size { @jobs.lines_not_slow() } else { @meter.holdovers() }
+  holdovers = if @tuner.size() != @meter.size { @jobs.lines_on_time() } else { @meter.holdovers() }
   @meter = Meter(@tuner.size(), @pool.running, @window, holdovers)
   @phase_began = now
 }
