@@ -17,7 +17,7 @@ fn verdict_on(readings: [(Size, Size)]) -> Text {
       length: 1s,
     }
 
-    if state.observe(measured) is some(decided) { return verdict(decided).unquoted() }
+    if state.observe(measured, slow_jobs: 0) is some(decided) { return verdict(decided).unquoted() }
   }
 
   panic("three readings make a trial")

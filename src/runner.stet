@@ -90,7 +90,7 @@ pub fn run(
   // Only `tune`, `note_refusal` and `handle_signal` decide anything.
   claim never uses Tuner.observe except [Runner.tune]
   claim never uses Tuner.abandon_if_failing except [Runner.tune]
-  claim never uses Tuner.abandon_if_overdue except [Runner.tune]
+  claim never uses Tuner.abandon_if_held_up except [Runner.tune]
   claim never uses Tuner.abandon_if_larger except [Runner.note_refusal]
   claim never uses Tuner.halve except [Runner.handle_signal]
   claim never uses Tuner.lift_cap except [Runner.handle_signal]
@@ -153,7 +153,8 @@ fn Runner.work(edit self, signals: sockets.SignalQueue) {
 }
 
 // Waits until a job has ended or become slow, a sample is due, the gap after a signal to stop has
-// ended or there's a signal, which it returns.
+// ended or there's a signal, which it returns. If slow jobs have stalled a trial, it returns at
+// once without waiting, so that `tune` can abandon that.
 fn Runner.wait(edit self, signals: sockets.SignalQueue) -> unix.SignalKind? {
   proved require @is_filled()
 
@@ -162,7 +163,7 @@ fn Runner.wait(edit self, signals: sockets.SignalQueue) -> unix.SignalKind? {
     old (not @is_launching() or @tuner.size() >= @tuner.kept or @tuner.size() > @jobs.slow_count())
   }
 
-  // Jobs can also become slow during a refill, and then it's time to abandon the trial.
+  // `tune` has checked this already, but more jobs may have become slow during the refill.
   if @has_more_to_launch() and @tuner.is_stalled_by(@jobs.slow_count()) { return none }
 
   next_sample = @sampler.next_due(@meter.midpoint())

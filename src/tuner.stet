@@ -125,7 +125,7 @@ pub fn Tuner.lift_cap(edit self) -> Bool {
 }
 
 // Takes a measurement at the current size. There's a verdict if that completes a trial.
-pub fn Tuner.observe(edit self, measured: Measurement, slow_jobs: Size = 0) -> Verdict? {
+pub fn Tuner.observe(edit self, measured: Measurement, slow_jobs: Size) -> Verdict? {
   claim @policy == old @policy and @cap == old @cap
 
   // A ban lasts for just as many measurements as it had left.
@@ -264,9 +264,9 @@ fn is_failing(tried: Tally, baseline: Tally) -> Bool {
   tried.failed >= min_failures and rise * 100 > i128(tried.jobs) * baseline.jobs * max_failure_rise
 }
 
-// Gives up a trial that has gone on too long or is stalled, and returns its size. Otherwise a few
-// stuck jobs could fill a smaller pool, and hold up the queue for good.
-pub fn Tuner.abandon_if_overdue(edit self, elapsed: Duration, slow_jobs: Size = 0) -> Workers? {
+// Gives up a trial that's overdue, or that slow jobs have stalled, and returns its size. Otherwise
+// a few stuck jobs could fill a smaller pool, and hold up the queue for good.
+pub fn Tuner.abandon_if_held_up(edit self, elapsed: Duration, slow_jobs: Size) -> Workers? {
   claim @policy == old @policy and @cap == old @cap and @kept == old @kept and @curve == old @curve
   claim @ban == old @ban
 
@@ -280,7 +280,8 @@ pub fn Tuner.abandon_if_overdue(edit self, elapsed: Duration, slow_jobs: Size = 
   }
 
   :trying(size, opening) = @phase else return none
-  if elapsed <= opening.length * patience and not @is_stalled_by(slow_jobs) { return none }
+  is_overdue = elapsed > opening.length * patience
+  if not is_overdue and not @is_stalled_by(slow_jobs) { return none }
   @abandon(size)
   size
 }

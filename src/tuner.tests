@@ -6,13 +6,14 @@ fn measured(throughput: Int, waits: Waits? = none) -> Measurement {
   Measurement { throughput, waits, ended: Tally { jobs: 8 }, length: 10s }
 }
 
+// Gives it a measurement while no job is slow.
+fn Tuner.feed(edit self, latest: Measurement) -> Verdict? { @observe(latest, slow_jobs: 0) }
+
 // A machine on which each worker adds as much as the last, up to `knee`, and then costs a little.
 fn throughput_at(size: Int, knee: Int) -> Int { 1000 * min(size, knee) - 5 * max(size - knee, 0) }
 
 fn run_on_machine(edit tuner: Tuner, knee: Int, windows: Int = 150) {
-  for _ in 0..windows {
-    _ = tuner.observe(measured(throughput_at(tuner.size(), knee)))
-  }
+  for _ in 0..windows { _ = tuner.feed(measured(throughput_at(tuner.size(), knee))) }
 }
 
 test "it returns to the earlier size before it keeps a better one" {
@@ -49,7 +50,7 @@ test "with measurements that are off by up to 8%, it stays close" {
     exact = throughput_at(tuner.size(), 8)
     workers += tuner.size()
     work += exact
-    _ = tuner.observe(measured(exact * (92 + rng.below(17)) / 100))
+    _ = tuner.feed(measured(exact * (92 + rng.below(17)) / 100))
   }
 
   expect workers <= 2000 * 10 and work >= 2000 * 8000 * 90 / 100
@@ -57,15 +58,15 @@ test "with measurements that are off by up to 8%, it stays close" {
 
 test "a gain that came from the load easing is discarded, and the trial is repeated" {
   var tuner = Tuner(usual, 4)
-  for throughput in [1000, 2000] { expect tuner.observe(measured(throughput)) is none }
-  expect tuner.observe(measured(2000)) is some(:discarded(_, :throughput_moved))
+  for throughput in [1000, 2000] { expect tuner.feed(measured(throughput)) is none }
+  expect tuner.feed(measured(2000)) is some(:discarded(_, :throughput_moved))
   expect tuner.kept == 4 and tuner.size() == 5
 }
 
 test "jobs with many threads are tuned too, though their queueing is in the thousands" {
   var tuner = Tuner(usual, 6)
   for queueing in [2409, 2337, 2176] {
-    _ = tuner.observe(measured(7920, Waits { queueing, storage: 0 }))
+    _ = tuner.feed(measured(7920, Waits { queueing, storage: 0 }))
   }
 
   expect tuner.kept == 5
@@ -75,27 +76,27 @@ test "the scheduler's readings choose the first trial" {
   (queueing, storage, size) =
     each((0, 0, 10), (19, 0, 10), (20, 0, 6), (30, 0, 6), (30, 60, 10), (51, 60, 6))
   var tuner = Tuner(usual, 8)
-  _ = tuner.observe(measured(1000, Waits { queueing, storage }))
+  _ = tuner.feed(measured(1000, Waits { queueing, storage }))
   expect tuner.size() == size
 }
 
 test "it holds when there's nothing to try, until there is" {
   var fixed = Tuner(Policy { ..usual, max: 1 }, 1), crowded = Tuner(usual, 1)
-  _ = fixed.observe(measured(1000))
+  _ = fixed.feed(measured(1000))
   expect fixed.phase == :holding(:bounds)
-  _ = crowded.observe(measured(1000, Waits { queueing: 51, storage: 0 }))
+  _ = crowded.feed(measured(1000, Waits { queueing: 51, storage: 0 }))
   expect crowded.phase == :holding(:queueing)
-  _ = crowded.observe(measured(1000, Waits { queueing: 50, storage: 0 }))
+  _ = crowded.feed(measured(1000, Waits { queueing: 50, storage: 0 }))
   expect crowded.size() == 2
 }
 
 test "a trial that doesn't end is abandoned, and the next goes the other way" {
   var tuner = Tuner(usual, 4)
-  expect tuner.abandon_if_overdue(1h) is none
-  _ = tuner.observe(measured(1000))
-  expect tuner.abandon_if_overdue(100s) is none
-  expect tuner.abandon_if_overdue(101s) == 5 and tuner.size() == 4
-  _ = tuner.observe(measured(1000))
+  expect tuner.abandon_if_held_up(1h, slow_jobs: 0) is none
+  _ = tuner.feed(measured(1000))
+  expect tuner.abandon_if_held_up(100s, slow_jobs: 0) is none
+  expect tuner.abandon_if_held_up(101s, slow_jobs: 0) == 5 and tuner.size() == 4
+  _ = tuner.feed(measured(1000))
   expect tuner.size() == 3
 }
 
@@ -104,16 +105,16 @@ test "while it's crowded, a verdict still goes back to a larger size that was be
   (nearly_crowded, crowded) =
     (Waits { queueing: 50, storage: 0 }, Waits { queueing: 65, storage: 0 })
   for throughput in [1000, 960, 1000, 960, 700, 960] {
-    _ = tuner.observe(measured(throughput, nearly_crowded))
+    _ = tuner.feed(measured(throughput, nearly_crowded))
   }
 
   expect tuner.kept == 4 and tuner.size() == 5
 
   // On a second look, 4 workers are more than 5% short of what 5 do.
-  for throughput in [1100, 960] { _ = tuner.observe(measured(throughput, crowded)) }
+  for throughput in [1100, 960] { _ = tuner.feed(measured(throughput, crowded)) }
   expect tuner.kept == 5
   for _ in 0..30 {
-    _ = tuner.observe(measured(200 * tuner.size(), crowded))
+    _ = tuner.feed(measured(200 * tuner.size(), crowded))
     expect tuner.size() <= 5
   }
 }
@@ -122,7 +123,7 @@ test "while it's crowded, a verdict still goes back to a larger size that was be
 fn trials_on(good: [Int], windows: Int) -> List<Int> {
   var tuner = Tuner(usual, 64), sizes = List<Int>()
   for _ in 0..windows {
-    _ = tuner.observe(measured(tuner.size() * if good.has(tuner.size()) { 100 } else { 1 }))
+    _ = tuner.feed(measured(tuner.size() * if good.has(tuner.size()) { 100 } else { 1 }))
     if tuner.phase is :trying(size, _) { sizes.push(size) }
   }
 
@@ -136,9 +137,9 @@ test "steps of a quarter, an eighth and a sixteenth are tried both ways, anew af
 
 test "a result from before a slowdown doesn't make the pool grow" {
   var tuner = Tuner(usual, 4)
-  for throughput in [10_000, 10_200, 10_000] { _ = tuner.observe(measured(throughput)) }
+  for throughput in [10_000, 10_200, 10_000] { _ = tuner.feed(measured(throughput)) }
   tuner.phase = :trying(3, measured(9200))
-  for throughput in [7000, 9200] { _ = tuner.observe(measured(throughput)) }
+  for throughput in [7000, 9200] { _ = tuner.feed(measured(throughput)) }
   expect tuner.kept == 4
   expect tuner.curve.at(3) == 7000 and tuner.curve.at(4) == 9200 and tuner.curve.at(5) == 9384
 }
@@ -153,7 +154,7 @@ test "a gradual change of speed that hits every size alike doesn't move the pool
   thousandths = 970 + rng.below(41)
   for _ in 0..60 {
     speed = speed * thousandths / 1000
-    _ = tuner.observe(measured(throughput_at(tuner.size(), knee) * speed / 1_000_000_000))
+    _ = tuner.feed(measured(throughput_at(tuner.size(), knee) * speed / 1_000_000_000))
     expect tuner.kept == knee
   }
 }
@@ -161,9 +162,9 @@ test "a gradual change of speed that hits every size alike doesn't move the pool
 test "a change is judged before the record is scaled, and a trial is averaged in afterward" {
   (baseline, at_five) = each((11_000, (11_220 + 8000) / 2), (9000, (9180 + 8000) / 2), (8999, 8000))
   var tuner = Tuner(usual, 4)
-  for throughput in [10_000, 10_200, 10_000] { _ = tuner.observe(measured(throughput)) }
+  for throughput in [10_000, 10_200, 10_000] { _ = tuner.feed(measured(throughput)) }
   tuner.phase = :trying(5, measured(baseline))
-  for throughput in [8000, baseline] { _ = tuner.observe(measured(throughput)) }
+  for throughput in [8000, baseline] { _ = tuner.feed(measured(throughput)) }
   expect tuner.curve.at(4) == baseline and tuner.curve.at(5) == at_five
 }
 
@@ -184,7 +185,7 @@ test "a cap drops the trial and the older results, at any point in the cycle" {
   for _ in 0..30 {
     expect tuner.size() == fresh.size()
     latest = measured(throughput_at(tuner.size(), knee))
-    expect tuner.observe(latest) == fresh.observe(latest)
+    expect tuner.feed(latest) == fresh.feed(latest)
   }
 }
 
@@ -217,7 +218,7 @@ test "a pool that has shrunk under a cap grows back as far as the cap, and furth
 test "a cap at the minimum holds the pool as a bound does, and not as crowding does" {
   var tuner = Tuner(usual, 2)
   tuner.halve()
-  _ = tuner.observe(measured(1000))
+  _ = tuner.feed(measured(1000))
   expect tuner.phase == :holding(:bounds)
 }
 
@@ -233,10 +234,7 @@ test "a larger trial is abandoned at eight failures, if their share is over 20 p
     (7, 100, 100, false),
   )
   var tuner = Tuner(usual, 4)
-  _ = tuner.observe(Measurement {
-    ..measured(1000),
-    ended: Tally { jobs: 8, failed: usually_failed },
-  })
+  _ = tuner.feed(Measurement { ..measured(1000), ended: Tally { jobs: 8, failed: usually_failed } })
 
   expect (tuner.abandon_if_failing(Tally { jobs, failed }) == 5) == is_abandoned
   expect tuner.size() == if is_abandoned { 4 } else { 5 }
@@ -290,8 +288,8 @@ test "a smaller trial takes a shorter step if slow jobs would fill it, or else a
   var tuner = Tuner(usual, 8)
   _ = tuner.observe(measured(1000, Waits { queueing: 30, storage: 0 }), slow_jobs)
   expect tuner.size() == size
-  expect tuner.abandon_if_overdue(0s, size - 1) is none
-  expect (tuner.abandon_if_overdue(0s, size) == size) == (size < 8)
+  expect tuner.abandon_if_held_up(0s, size - 1) is none
+  expect (tuner.abandon_if_held_up(0s, size) == size) == (size < 8)
 }
 
 test "slow jobs are the reason to hold only if the bounds allow a smaller pool" {

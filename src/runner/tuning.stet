@@ -19,10 +19,10 @@ fn Runner.tune(edit self, now: MonotonicTime) {
   proved require @pool.launched < @pool.total and not @is_draining
 
   // Each phase is timed from its own start, and has a new meter that knows of the running jobs.
-  claim before Tuner.abandon_if_overdue(_, elapsed, _) { elapsed == now - old @phase_began }
+  claim before Tuner.abandon_if_held_up(_, elapsed, _) { elapsed == now - old @phase_began }
   claim if Tuner.observe called
       or Tuner.abandon_if_failing returned some(_)
-      or Tuner.abandon_if_overdue returned some(_) {
+      or Tuner.abandon_if_held_up returned some(_) {
     @has_new_phase(old @meter, now)
   } else {
     @phase_began == old @phase_began and @meter == old @meter
@@ -35,7 +35,7 @@ fn Runner.tune(edit self, now: MonotonicTime) {
   // No smaller trial begins or goes on if slow jobs alone would fill it.
   claim @tuner.size() >= @tuner.kept or @tuner.size() > @jobs.slow_count()
   claim before Tuner.observe(_, _, slow) { slow == (old @jobs).slow_count() }
-  claim before Tuner.abandon_if_overdue(_, _, slow) { slow == (old @jobs).slow_count() }
+  claim before Tuner.abandon_if_held_up(_, _, slow) { slow == (old @jobs).slow_count() }
 
   // The tuner is given what the meter read, and its verdict and its next step go to the log.
   claim before Tuner.observe(_, measured, _) { last Meter.read returned some(measured) }
@@ -54,7 +54,7 @@ fn Runner.tune(edit self, now: MonotonicTime) {
     if @tuner.observe(measured, @jobs.slow_count()) is some(verdict) {
       log(report.verdict(verdict))
     }
-  } else if @tuner.abandon_if_overdue(now - @phase_began, @jobs.slow_count()) is some(size) {
+  } else if @tuner.abandon_if_held_up(now - @phase_began, @jobs.slow_count()) is some(size) {
     log("abandon: the trial of {size} is taking too long to finish its jobs")
   } else {
     return
