@@ -105,8 +105,7 @@ fn Options.tuning(self, processors: Workers) -> Tuning {
 
 // The states whose photos a run launches.
 fn Options.due_states(self) -> List<State> {
-  claim result.has(:waiting) and not result.has(:succeeded)
-  claim result.has(:failed) == @retry_failed and result.has(:unfinished) == @retry_unfinished
+  claim every state: State { result.has(state) == @is_due(state) }
 
   var due: List<State> = [:waiting]
   if @retry_failed { due.push(:failed) }
@@ -114,8 +113,22 @@ fn Options.due_states(self) -> List<State> {
   due
 }
 
+spec fn Options.is_due(self, state: State) -> Bool {
+  match state {
+    :waiting => true
+    :succeeded => false
+    :failed => @retry_failed
+    :unfinished => @retry_unfinished
+  }
+}
+
 fn Options.separator(self) -> u8 {
   if @null { 0 } else { '\n' }
+}
+
+fn Options.open_journal(self) -> Journal? {
+  file = try @journal
+  Journal.open(file.path())
 }
 
 fn read_items(options: Options) -> List<queue.Item> {
@@ -129,7 +142,6 @@ fn main() -> u8 {
   claim runner.run.calls.size <= 1
   claim before runner.run(_, _, tuning, _) { Options.tuning returned tuning }
   claim before runner.run(items, _, _, lent) { lent is not none or queue.parse returned items }
-  claim before resume(_, items, _, _, _) { queue.parse returned items }
   claim before Options.tuning(_, processors) { Process.cpu_count returned processors }
 
   options = cli.read<Options>("rush") catch e { return cli.report(e) }
@@ -170,17 +182,20 @@ fn show(options: Options, state: State) -> u8 {
 fn run(options: Options) -> u8 {
   // No photo that may have run is launched again, unless the user asked to retry its state.
   claim before runner.run(items, _, _, lent) {
-    if lent is some(opened) {
-      every item in items {
-        match opened.states.get(item.name) {
-          :waiting => true
-          :succeeded => false
-          :failed => options.retry_failed
-          :unfinished => options.retry_unfinished
-        }
-      }
+    if lent is some(held) {
+      every item in items { options.is_due(held.states.get(item.name)) }
     } else {
       options.journal is none
+    }
+  }
+
+  // The runner gets the journal as it was opened, and just the items that were due then, in order.
+  claim before runner.run(given, _, _, lent) {
+    if lent is some(held) {
+      any Journal.open returned opened { identical(held.states, opened.states) }
+        and any queue.parse returned listed {
+          given == listed.filter(item => options.is_due(held.states.get(item.name)))
+        }
     }
   }
 
@@ -192,48 +207,27 @@ fn run(options: Options) -> u8 {
   recipe = Recipe { program, arguments: words[1..] }
   recipe.check_exists() catch e { return io.report(2, "rush: can't run {program}: {e}") }
   items = read_items(options)
-  if options.journal is some(file) {
-    return resume(Journal.open(file.path()), items, options.due_states(), recipe, tuning)
-  }
 
-  var no_journal: Journal? = none
-  summary = runner.run(items, recipe, tuning, edit no_journal)
-  log_done(summary)
-  conclude(summary, summary.failed == 0 and summary.resume_at is none)
+  var journal = options.open_journal()
+  if journal is some(opened) { log(report.tally(opened.states.get_each(items))) }
+
+  // Without a journal, every item is due.
+  due = journal?.states.select(items, options.due_states())
+  summary = runner.run(due else items, recipe, tuning, edit journal)
+  conclude(summary, journal?.states.get_each(items))
 }
 
-fn resume(
-  take opened: Journal,
-  items: [queue.Item],
-  due_states: [State],
-  recipe: Recipe,
-  tuning: Tuning,
-) -> u8 {
-  // The runner gets the journal, and just the items that were due when it was opened, in order.
-  claim before runner.run(given, _, _, lent) {
-    lent is some(held)
-      and identical(held.states, old opened.states)
-      and given == items.filter(item => due_states.has(held.states.get(item.name)))
-  }
-
-  log(report.tally(opened.states.get_each(items)))
-  due = opened.states.select(items, due_states)
-
-  var lent: Journal? = opened
-  summary = runner.run(due, recipe, tuning, edit lent)
-  returned = lent else panic("a run gives its journal back")
-  log_done(summary)
-  listed = returned.states.get_each(items)
-  log(report.tally(listed))
-  conclude(summary, listed.all(state => state is :succeeded) and not summary.has_journal_failed)
-}
-
-fn log_done(summary: Summary) {
+// Closes the log, and returns the exit code unless a signal stopped the run. With a journal,
+// `listed` has the state of each item in the list.
+fn conclude(summary: Summary, listed: List<State>?) -> u8 {
   log("done: {summary.succeeded} succeeded, {summary.failed} failed")
-}
-
-fn conclude(summary: Summary, is_success: Bool) -> u8 {
+  if listed is some(states) { log(report.tally(states)) }
   if summary.resume_at is some(line) { log("not launched: line {line} of the list onward") }
   if summary.signal is some(signal) { Signals.exit_with_signal(signal) }
+  is_success = match listed {
+    some(states) => states.all(state => state is :succeeded) and not summary.has_journal_failed
+    none => summary.failed == 0 and summary.resume_at is none
+  }
+
   if is_success { 0 } else { 1 }
 }

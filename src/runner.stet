@@ -32,7 +32,7 @@ pub data Summary {
 const slow_job_windows = 10
 
 type Runner {
-  items: List<Item>,
+  items: [Item],
   window: Duration,
   pool: Pool,
   jobs: Jobs,
@@ -56,12 +56,11 @@ type Runner {
   // A refused item only waits while there's a job to wait for.
   claim if @is_refused { @pool.running > 0 }
 
-pub fn run(
-  take items: List<Item>,
-  recipe: Recipe,
-  tuning: Tuning,
-  edit journal: Journal?,
-) -> Summary {
+// The caller only lends the journal, since it reads the states afterward and keeps the lock until
+// rush exits. A record can't edit what it borrows, so Runner takes it and gives it back at the end.
+pub fn run(items: [Item], recipe: Recipe, tuning: Tuning, edit journal: Journal?) -> Summary {
+  claim (journal is none) == (old journal is none)
+
   // The whole run launches each item in its turn, and says where it left off.
   claim before Jobs.launch(_, item, _) { items.get(launches()) == item }
   claim result.resume_at == items.get(launches())?.line
