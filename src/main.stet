@@ -38,20 +38,20 @@ claim never uses Journal.take_back except [runner.Runner.note_refusal]
 // Runs PROGRAM once for each file in LIST, with the file's path as its last argument, and finds by
 // experiment how many to run at once.
 data Options {
-  list: cli.FileOrDash,     // a file with one path on each line, or - for standard input
-  command: cli.Rest,        // the program and its first arguments
-  null: Bool,               // the paths end with NUL, as from find -print0
-  min: Workers = 1,         // the fewest workers
-  max: Workers?,            // the most workers (default: four for each processor)
-  start: Workers?,          // how many workers to start with (default: one for each processor)
-  window: Window = 10s,     // the least time that a measurement takes
-  tolerance: Percent = 5,   // how far below the best throughput is still near it
-  drift: Percent = 10,      // how far a trial's two baselines may differ in throughput
+  list: cli.FileOrDash,  // a file with one path on each line, or - for standard input
+  command: cli.Rest,  // the program and its first arguments
+  null: Bool,  // the paths end with NUL, as from find -print0
+  min: Workers = 1,  // the fewest workers
+  max: Workers?,  // the most workers (default: four for each processor)
+  start: Workers?,  // how many workers to start with (default: one for each processor)
+  window: WindowLength = 10s,  // the least time that a measurement takes
+  tolerance: Percent = 5,  // how far below the best throughput is still near it
+  drift: Percent = 10,  // how far a trial's two baselines may differ in throughput
   max_queueing: Size = 50,  // try no larger pool while jobs queue for processors more than this
-  journal: cli.File?,       // keep each file's state here, and launch only those that are waiting
-  retry_failed: Bool,       // also launch those that the journal has as failed
-  retry_unfinished: Bool,   // also launch those that it has as unfinished
-  show: State?,             // run nothing, and print the files in LIST that have this state
+  journal: cli.File?,  // keep each file's state here, and launch only those that are waiting
+  retry_failed: Bool,  // also launch those that the journal has as failed
+  retry_unfinished: Bool,  // also launch those that it has as unfinished
+  show: State?,  // run nothing, and print the files in LIST that have this state
 }
   where journal is not none or not (retry_failed or retry_unfinished),
     "a retry option needs --journal"
@@ -67,7 +67,7 @@ Options is cli.Cli {
   show as "--show STATE"
 }
 
-type Window = Duration where it > 0s, "has to be longer than 0s"
+type WindowLength = Duration where it > 0s, "has to be longer than 0s"
 
 // A default gives way to the sizes that the user did choose.
 fn Options.tuning(self, processors: Workers) -> Tuning {
@@ -77,7 +77,7 @@ fn Options.tuning(self, processors: Workers) -> Tuning {
       and result.policy.tolerance == @tolerance
       and result.policy.drift == @drift
       and result.policy.max_queueing == @max_queueing
-      and result.window == @window
+      and result.window_length == @window
       and (@max is none or @max == result.policy.max)
       and (@start is none or @start == result.start)
   }
@@ -100,7 +100,7 @@ fn Options.tuning(self, processors: Workers) -> Tuning {
     fail cli.invalid("rush", "--start is outside --min and --max")
   }
 
-  Tuning { policy, start, window: @window }
+  Tuning { policy, start, window_length: @window }
 }
 
 // The states whose photos a run launches.
@@ -209,7 +209,7 @@ fn run(options: Options) -> u8 {
   items = read_items(options)
 
   var journal = options.open_journal()
-  if journal is some(opened) { log(report.tally(opened.states.get_each(items))) }
+  if journal is some(opened) { log(report.journal_totals(opened.states.get_each(items))) }
 
   // Without a journal, every item is due.
   due = journal?.states.select(items, options.due_states())
@@ -221,7 +221,7 @@ fn run(options: Options) -> u8 {
 // `listed` has the state of each item in the list.
 fn conclude(summary: Summary, listed: List<State>?) -> u8 {
   log("done: {summary.succeeded} succeeded, {summary.failed} failed")
-  if listed is some(states) { log(report.tally(states)) }
+  if listed is some(states) { log(report.journal_totals(states)) }
   if summary.resume_at is some(line) { log("not launched: line {line} of the list onward") }
   if summary.signal is some(signal) { Signals.exit_with_signal(signal) }
   is_success = match listed {

@@ -41,11 +41,11 @@ fn tuning_of(arguments: [Text], processors: Workers) -> Tuning {
 
 test "the defaults are those in README.md, and give way to the sizes that were chosen" {
   policy = Policy { min: 1, max: 24, tolerance: 5, drift: 10, max_queueing: 50 }
-  expect tuning_of([], 6) == Tuning { policy, start: 6, window: 10s }
+  expect tuning_of([], 6) == Tuning { policy, start: 6, window_length: 10s }
   expect tuning_of(["--max", "2"], 6).start == 2
   expect tuning_of(["--start", "30"], 6).policy.max == 30
   expect tuning_of(["--min", "30"], 6)
-    == Tuning { policy: Policy { ..policy, min: 30, max: 30 }, start: 30, window: 10s }
+    == Tuning { policy: Policy { ..policy, min: 30, max: 30 }, start: 30, window_length: 10s }
 }
 
 test "a retry option is refused without a journal" {

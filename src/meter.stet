@@ -25,7 +25,8 @@ pub data Unfinished { started: MonotonicTime, bytes: Int }
 // A window stays open until this many jobs have ended in it, and two for each worker.
 const min_jobs = 8
 
-type Window {
+// A measurement that's under way. Its window is the stretch of time that it covers.
+type OpenWindow {
   opened: MonotonicTime,
   ended: Tally = Tally {},
   scaled_bytes: i128 = 0,
@@ -37,7 +38,7 @@ fn scaled(bytes: Int) -> i128 { i128(bytes) * 1h.micros() }
 
 // Holdovers are the jobs that were running when the pool's size changed, by their lines in the
 // list.
-type Stage = settling(jobs_left: Size, holdovers: Set<Int>) | open(Window)
+type Stage = settling(jobs_left: Size, holdovers: Set<Int>) | open(OpenWindow)
 
 pub type Meter {
   pub readonly size: Workers,
@@ -81,11 +82,11 @@ pub fn Meter.release(edit self, line: Int, now: MonotonicTime) {
 
 fn Meter.open_if_settled(edit self, now: MonotonicTime) {
   if @stage is :settling(0, holdovers) and holdovers.is_empty() {
-    @stage = :open(Window { opened: now })
+    @stage = :open(OpenWindow { opened: now })
   }
 }
 
-fn Window.record(edit self, started: MonotonicTime, ended: MonotonicTime, bytes: Int?) {
+fn OpenWindow.record(edit self, started: MonotonicTime, ended: MonotonicTime, bytes: Int?) {
   if ended <= @opened { return }
   inside = ended - max(started, @opened)
   var credit = scaled(bytes else 0)
@@ -100,13 +101,13 @@ fn Window.record(edit self, started: MonotonicTime, ended: MonotonicTime, bytes:
 }
 
 // Estimates the scaled bytes that a running job has got through inside the window.
-fn Window.progress_of(self, job: Unfinished, now: MonotonicTime) -> i128 {
+fn OpenWindow.progress_of(self, job: Unfinished, now: MonotonicTime) -> i128 {
   @progress_by(job, now) - @progress_by(job, @opened)
 }
 
 // A job is taken to keep the pace of those that have ended, but only to the end of its file, or a
 // stalled worker would look as useful as any other.
-fn Window.progress_by(self, job: Unfinished, time: MonotonicTime) -> i128 {
+fn OpenWindow.progress_by(self, job: Unfinished, time: MonotonicTime) -> i128 {
   if time <= job.started { return 0 }
   at_pace = @scaled_bytes.mul_div((time - job.started).micros(), @worker_time.micros(), :floor)
   if at_pace is some(done) and done < scaled(job.bytes) { done } else { scaled(job.bytes) }

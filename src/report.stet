@@ -51,7 +51,8 @@ pub fn verdict(decided: Verdict) -> LogLine {
   }
 }
 
-pub fn tally(listed: [State]) -> LogLine {
+// How many of the list's items the journal has in each state.
+pub fn journal_totals(listed: [State]) -> LogLine {
   order: [State] = [:succeeded, :failed, :unfinished, :waiting]
   counts = order.map(state => "{listed.count(other => other == state)} {state.name}")
   system.unquoted_line("journal: {counts.join(", ")}")

@@ -17,7 +17,7 @@ import ./states { State }
 import ./stop { Stop }
 import ./tuner { Policy, Tuner }
 
-pub data Tuning { policy: Policy, start: Workers, window: Duration }
+pub data Tuning { policy: Policy, start: Workers, window_length: Duration }
 
 // `resume_at` is the line of the first item that wasn't launched.
 pub data Summary {
@@ -33,7 +33,7 @@ const slow_job_windows = 10
 
 type Runner {
   items: [Item],
-  window: Duration,
+  window_length: Duration,
   pool: Pool,
   jobs: Jobs,
   journal: Journal?,
@@ -97,12 +97,12 @@ pub fn run(items: [Item], recipe: Recipe, tuning: Tuning, edit journal: Journal?
   var runner = Runner {
     pool: Pool(tuning.policy.max, items.size),
     items,
-    window: tuning.window,
-    jobs: Jobs(recipe, tuning.window * slow_job_windows),
+    window_length: tuning.window_length,
+    jobs: Jobs(recipe, tuning.window_length * slow_job_windows),
     journal: journal.take(),
     tuner: Tuner(tuning.policy, tuning.start),
     phase_began: Clock.monotonic(),
-    meter: Meter(tuning.start, 0, tuning.window),
+    meter: Meter(tuning.start, 0, tuning.window_length),
   }
 
   // This queue is never read or released. Without it, one of these that came after the last job

@@ -77,8 +77,8 @@ spec fn Runner.stops_only_as_asked(self, earlier: Runner) -> Bool {
 spec fn Runner.has_new_phase(self, earlier: Meter, now: MonotonicTime) -> Bool {
   @phase_began == now
     and if @tuner.size() == earlier.size {
-      @meter == Meter(@tuner.size(), @pool.running, @window, earlier.holdovers())
+      @meter == Meter(@tuner.size(), @pool.running, @window_length, earlier.holdovers())
     } else {
-      @meter == Meter(@tuner.size(), @pool.running, @window, @jobs.lines_on_time())
+      @meter == Meter(@tuner.size(), @pool.running, @window_length, @jobs.lines_on_time())
     }
 }

@@ -68,6 +68,6 @@ fn Runner.begin_phase(edit self, now: MonotonicTime) {
 
   // If the size is the same, there are only holdovers if a cap has cut short the wait for them.
   holdovers = if @tuner.size() != @meter.size { @jobs.lines_on_time() } else { @meter.holdovers() }
-  @meter = Meter(@tuner.size(), @pool.running, @window, holdovers)
+  @meter = Meter(@tuner.size(), @pool.running, @window_length, holdovers)
   @phase_began = now
 }
