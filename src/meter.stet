@@ -9,12 +9,15 @@ import ./scheduler { Waits }
 // In bytes an hour, so that slow jobs on small files don't round to nothing.
 pub type Throughput = i128 where it >= 0
 
+// How a job ended. Only one that succeeded has completed its file's bytes.
+pub type Ending = succeeded(bytes: Int) | failed
+
 // How many jobs have ended, and how many of those failed.
 pub data Tally { jobs: Size = 0, failed: Size = 0 }
 
-fn Tally.add(edit self, has_failed: Bool) {
+fn Tally.add(edit self, ending: Ending) {
   @jobs += 1
-  if has_failed { @failed += 1 }
+  if ending is :failed { @failed += 1 }
 }
 
 pub data Measurement { throughput: Throughput, waits: Waits?, ended: Tally, length: Duration }
@@ -60,15 +63,15 @@ pub fn Meter.new(
   Meter { size, min_length, stage: :settling(max(running, size), holdovers) }
 }
 
-// Notes that a job has ended, having completed `bytes`, which is none if it failed.
-pub fn Meter.record(edit self, started: MonotonicTime, ended: MonotonicTime, bytes: Int?) {
+// Notes that a job has ended.
+pub fn Meter.record(edit self, started: MonotonicTime, ended: MonotonicTime, ending: Ending) {
   claim @ended.jobs == old @ended.jobs + 1
-  claim @ended.failed == old @ended.failed + if bytes is none { 1 } else { 0 }
+  claim @ended.failed == old @ended.failed + if ending is :failed { 1 } else { 0 }
 
-  @ended.add(bytes is none)
+  @ended.add(ending)
   match edit @stage {
     :settling(jobs_left, _) => if jobs_left > 0 { jobs_left -= 1 }
-    :open(window) => window.record(started, ended, bytes)
+    :open(window) => window.record(started, ended, ending)
   }
 
   @open_if_settled(ended)
@@ -86,16 +89,16 @@ fn Meter.open_if_settled(edit self, now: MonotonicTime) {
   }
 }
 
-fn OpenWindow.record(edit self, started: MonotonicTime, ended: MonotonicTime, bytes: Int?) {
+fn OpenWindow.record(edit self, started: MonotonicTime, ended: MonotonicTime, ending: Ending) {
   if ended <= @opened { return }
   inside = ended - max(started, @opened)
-  var credit = scaled(bytes else 0)
+  var credit = if ending is :succeeded(bytes) { scaled(bytes) } else { 0 }
   if started <= @opened {
     credit = credit.mul_div(inside.micros(), (ended - started).micros(), :half_even)
       else panic("a part is no larger than the whole")
   }
 
-  @ended.add(bytes is none)
+  @ended.add(ending)
   @scaled_bytes += credit
   @worker_time += inside
 }

@@ -7,7 +7,7 @@ fn measure_waves(take meter: Meter, busy: Int, job_time: Duration) -> Measuremen
   stuck = List.filled(meter.size - busy, Unfinished { started: now, bytes: 1000 })
   loop {
     now += job_time
-    for _ in 0..busy { meter.record(now - job_time, now, 1000) }
+    for _ in 0..busy { meter.record(now - job_time, now, :succeeded(1000)) }
     if meter.read(now, stuck) is some(measurement) { return measurement }
   }
 }
@@ -27,7 +27,10 @@ test "a worker that's stuck on one job adds nothing" {
 test "the jobs of an earlier, larger pool aren't counted" {
   var meter = Meter(2, 5, 10s)
   now = Clock.monotonic()
-  for left in reverse 0..5 { meter.record(now - 1m, now - 1s * left, 1_000_000) }
+  for left in reverse 0..5 {
+    meter.record(now - 1m, now - 1s * left, :succeeded(1_000_000))
+  }
+
   expect measure_waves(meter, 2, 1s).throughput == 2 * 1000 * 3600
 }
 
@@ -35,10 +38,10 @@ test "a job that began before the window counts for its part inside" {
   var meter = Meter(2, 0, 8s)
   opened = Clock.monotonic()
   for second in -1..=8 {
-    meter.record(opened + 1s * (second - 1), opened + 1s * second, 1000)
+    meter.record(opened + 1s * (second - 1), opened + 1s * second, :succeeded(1000))
   }
 
-  meter.record(opened - 92s, opened + 8s, 100_000)
+  meter.record(opened - 92s, opened + 8s, :succeeded(100_000))
   expect meter.read(opened + 8s, [])?.throughput == 2 * 1000 * 3600
 }
 
@@ -47,7 +50,7 @@ test "a running job counts at the others' pace, and for no more than its file" {
   var meter = Meter(2, 0, 8s)
   opened = Clock.monotonic()
   for second in -1..=8 {
-    meter.record(opened + 1s * (second - 1), opened + 1s * second, 1000)
+    meter.record(opened + 1s * (second - 1), opened + 1s * second, :succeeded(1000))
   }
 
   running = Unfinished { started: opened + 4s, bytes }
@@ -60,7 +63,7 @@ test "a running job from before the window counts until that pace would have fin
   var meter = Meter(2, 0, 8s)
   opened = Clock.monotonic()
   for second in -1..=8 {
-    meter.record(opened + 1s * (second - 1), opened + 1s * second, 1000)
+    meter.record(opened + 1s * (second - 1), opened + 1s * second, :succeeded(1000))
   }
 
   running = Unfinished { started: opened - 3s, bytes }
@@ -71,7 +74,7 @@ test "the largest files at the greatest speed don't overflow" {
   var meter = Meter(1, 0, 1us)
   start = Clock.monotonic()
   for tick in 0..9 {
-    meter.record(start + 1us * tick, start + 1us * (tick + 1), Int.max_value())
+    meter.record(start + 1us * tick, start + 1us * (tick + 1), :succeeded(Int.max_value()))
   }
 
   expect meter.read(start + 9us, [])?.throughput == i128(Int.max_value()) * 3_600_000_000
@@ -83,7 +86,7 @@ test "it waits for the surplus and a job for each worker, and then for eight job
   var meter = Meter(size, running, 1us), now = Clock.monotonic()
   for ended in 1..=settling + counted {
     now += 1s
-    meter.record(now - 500ms, now, 1000)
+    meter.record(now - 500ms, now, :succeeded(1000))
     expect meter.is_settling() == (ended < settling)
     expect (meter.read(now, []) is not none) == (ended == settling + counted)
   }
@@ -105,7 +108,7 @@ test "workers that keep one pace are measured at that pace, whatever their files
     running.sort_by(job => job.end())
     ended = running.remove(0)
     now = ended.end()
-    meter.record(ended.started, now, ended.bytes)
+    meter.record(ended.started, now, :succeeded(ended.bytes))
     if meter.read(now, running) is some(measured) {
       expect measured.throughput == size * (1h / 1ms)
       meter = Meter(size, running.size, window)
