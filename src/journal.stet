@@ -1,4 +1,4 @@
-// The file that keeps the photos' states from one run to the next. Each record is written at once,
+// The file that keeps the items' states from one run to the next. Each record is written at once,
 // so it survives a kill. None is synced, since that would take longer than a quick job.
 import io
 import ./records { Contents, Unreadable }
@@ -60,7 +60,7 @@ fn read_bytes(file: io.File) -> List<u8> {
 }
 
 pub fn Journal.record(edit self, name: Str, state: State) {
-  // A state changes only once its record has been written, and no other photo's does.
+  // A state changes only once its record has been written, and no other item's does.
   claim before io.Appender.add(_, bytes) { bytes.ends_with(records.encode(name, state)) }
   claim succeeds == (io.Appender.add returned _)
   claim every other: Text {

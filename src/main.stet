@@ -103,7 +103,7 @@ fn Options.tuning(self, processors: Workers) -> Tuning {
   Tuning { policy, start, window_length: @window }
 }
 
-// The states whose photos a run launches.
+// The states whose items a run launches.
 fn Options.due_states(self) -> List<State> {
   claim every state: State { result.has(state) == @is_due(state) }
 
@@ -180,7 +180,7 @@ fn show(options: Options, state: State) -> u8 {
 
 // It only fails before it has launched or recorded anything.
 fn run(options: Options) -> u8 {
-  // No photo that may have run is launched again, unless the user asked to retry its state.
+  // No item that may have run is launched again, unless the user asked to retry its state.
   claim before runner.run(items, _, _, lent) {
     if lent is some(held) {
       every item in items { options.is_due(held.states.get(item.name)) }

@@ -1,7 +1,8 @@
-// The list of files to work on.
+// Reads the list of items to work on.
 import system
 
-// `line` is the item's place in the list, counting from 1.
+// An item is a path in the list, as it's spelled there. Two may name the same file, and one may
+// name none. `line` is its place in the list, counting from 1.
 pub data Item { line: Int, name: Text }
 
 // No path can hold a NUL, so the list probably has NULs between its paths.

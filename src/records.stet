@@ -1,6 +1,6 @@
 // The form of a journal. After the heading, each record is a checksum, a space, a state, a space
 // and a path's own bytes. It ends with a NUL, which no path can hold, so a record that was cut
-// short never passes for a whole one. A photo's last record gives its state.
+// short never passes for a whole one. An item's last record gives its state.
 import crc
 import system
 import ./states { State, States }

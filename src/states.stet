@@ -1,4 +1,4 @@
-// What has become of each photo.
+// What has become of each item.
 import ./queue { Item }
 
 pub type State =

@@ -1,6 +1,6 @@
 import ./queue
 
-test "a photo is waiting until it's given a state, and is known by its exact spelling" {
+test "an item is waiting until it's given a state, and is known by its exact spelling" {
   items = queue.parse("a\n./a\n\nb\nc", '\n')
   var states = States()
   for name in ["c", "a", "unlisted"] { states.set(name, :failed) }

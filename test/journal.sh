@@ -30,7 +30,7 @@ grep -q 'journal: 3 succeeded, 1 failed, 1 unfinished, 0 waiting' log
 expect_exit 1 run --journal j --retry-unfinished list echo
 test "$(cat out)" = c -a "$(show failed)" = a
 
-# Runs are killed at any point. The last photo keeps each one alive until then.
+# Runs are killed at any point. The last item keeps each one alive until then.
 rm j
 seq 2000 > list
 touch j ran

@@ -1,5 +1,5 @@
 #!/bin/sh
-# Has rush open a journal of a million photos.
+# Has rush open a journal of a million items.
 . "$(dirname "$0")/helpers.sh"
 command -v python3 > /dev/null || { echo 'it needs python3' > "$SKIP_FILE"; exit 0; }
 

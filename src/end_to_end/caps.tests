@@ -4,20 +4,20 @@ import sim
 import server/scenarios { run_command, start_command, wait }
 import ./machine {
   is_plan, job_takes, jobs_take, kept_size, launches, planned_size, send, with_tool, without_times,
-  write_photos,
+  write_items,
 }
 import ./ticks { TickedRun }
 
 with scenarios
 
-// Has each of the first photos take a second longer than the one before it.
+// Has each of the first items take a second longer than the one before it.
 fn stagger(count: Int) {
   for number in 0..count { job_takes("p{number}", 1s * (number + 1)) }
 }
 
-test "SIGUSR1 halves the pool by letting jobs finish, and each photo is still launched once" {
+test "SIGUSR1 halves the pool by letting jobs finish, and each item is still launched once" {
   with_tool(() => {
-    write_photos(12)
+    write_items(12)
     stagger(8)
     process = start_command("--start 8 --max 12 list prepare")
     send(process, [:usr1], 500ms)
@@ -39,7 +39,7 @@ test "SIGUSR1 halves the pool by letting jobs finish, and each photo is still la
 test "each further SIGUSR1 halves the pool again, down to one worker or --min" {
   (least, smallest) = each((1, "1 worker"), (2, "2 workers"))
   with_tool(() => {
-    write_photos(10)
+    write_items(10)
     process = start_command("--min {least} --start 7 --max 7 list prepare")
     send(process, [:usr1, :usr1, :usr1], 300ms)
     expect process.wait_for_exit(1m) == 0
@@ -58,7 +58,7 @@ test "each further SIGUSR1 halves the pool again, down to one worker or --min" {
 
 test "a cap stops at --min, even where half the pool would be less" {
   with_tool(() => {
-    write_photos(12)
+    write_items(12)
     process = start_command("--min 3 --start 8 --max 8 list prepare")
     send(process, [:usr1, :usr1, :usr1], 300ms)
     expect process.wait_for_exit(1m) == 0
@@ -69,7 +69,7 @@ test "a cap stops at --min, even where half the pool would be less" {
 
 test "a cap stops a pool that's still being filled" {
   with_tool(() => {
-    write_photos(40)
+    write_items(40)
     process = start_command("--start 20 list prepare")
     while launches().is_empty() { wait(1ms) }
     process.signal(:usr1)
@@ -85,7 +85,7 @@ test "a cap drops a trial with no verdict, and is half the size that's kept" {
     (6500ms, "return: 8 workers, to see whether the load has changed"),
   )
   with_tool(() => {
-    write_photos(80)
+    write_items(80)
     process = start_command("--start 8 --max 16 --window 1s list prepare")
     send(process, [:usr1], delay)
     send(process, [:term])
@@ -102,7 +102,7 @@ test "a cap that leaves the size alone waits for the jobs from when it last chan
   (lingering, rate) = each(("p0", "3.00 kB/s"), ("p4", "2.00 kB/s"))
   sim.set_max_delay(0ms)
   with_tool(() => {
-    write_photos(70)
+    write_items(70)
     job_takes(lingering, 15s)
     process = start_command("--min 3 --start 4 --window 4s list prepare")
     send(process, [:usr1, :usr1], 700ms)
@@ -115,7 +115,7 @@ test "a cap that leaves the size alone waits for the jobs from when it last chan
 
 test "SIGUSR2 lifts a cap if there is one, and the pool doesn't jump back" {
   with_tool(() => {
-    write_photos(10)
+    write_items(10)
     stagger(4)
     process = start_command("--start 4 --max 8 list prepare")
     send(process, [:usr2, :usr1, :usr2, :usr2], 125ms)
@@ -138,7 +138,7 @@ test "nothing above a cap is tried until it's lifted, and the measurement then g
   sim.set_max_delay(0ms)
   with_tool(() => {
     // The second trial of 1 worker is measured from 22s to 30s.
-    write_photos(70)
+    write_items(70)
     process = start_command("--start 4 --max 8 --window 4s list prepare")
     send(process, [:usr1], 500ms)
     send(process, [:usr2], 25s)
@@ -161,7 +161,7 @@ test "nothing above a cap is tried until it's lifted, and the measurement then g
 
 test "a run that's stopping ignores both signals, and the next run has no cap" {
   with_tool(() => {
-    write_photos(7)
+    write_items(7)
     jobs_take(5s)
     command = "--journal j --start 4 --max 4 list prepare"
     process = start_command(command)
@@ -184,7 +184,7 @@ test "a run that's stopping ignores both signals, and the next run has no cap" {
   })
 }
 
-test "both signals are ignored once the last photo has been launched" {
+test "both signals are ignored once the last item has been launched" {
   with_tool(() => {
     // c is launched after a second.
     job_takes("c", 5s)

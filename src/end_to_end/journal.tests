@@ -47,7 +47,7 @@ test "a run with a journal launches only what's waiting, though the list and the
   })
 }
 
-test "each retry option adds the photos that were in its state, once each and in the list's order" {
+test "each retry option adds the items that were in its state, once each and in the list's order" {
   (options, launched) = each(
     ("", "p2"),
     ("--retry-failed ", "p1 p2 p4"),
@@ -97,7 +97,7 @@ test "a start that broke off is unfinished, and a path that's too long has faile
   })
 }
 
-test "a refused start leaves its photo waiting, and its line is that in the whole list" {
+test "a refused start leaves its item waiting, and its line is that in the whole list" {
   with_tool(() => {
     write_file("list", "a\n\nb\nc\nd\ne\n")
     _ = run_command("--journal j - prepare", input: "a\nc\ne")
@@ -113,7 +113,7 @@ test "a refused start leaves its photo waiting, and its line is that in the whol
   })
 }
 
-test "a retry that's refused leaves its photo's state as it was, even if the disk is then full" {
+test "a retry that's refused leaves its item's state as it was, even if the disk is then full" {
   state = each(State.failed, State.unfinished)
   with_tool(() => {
     write_journal([state])
@@ -168,7 +168,7 @@ test "a journal is in use during a run, and not once that's killed" {
   })
 }
 
-test "runs that start at the same time launch each photo once between them" {
+test "runs that start at the same time launch each item once between them" {
   with_tool(() => {
     results =
       simulate(only: [], () => tasks.map_index(3, _ => run_command("--journal j list prepare")))
@@ -199,7 +199,7 @@ test "a full disk is logged once and stops the launches, and the running jobs fi
   })
 }
 
-test "a photo whose launch can't be recorded isn't launched" {
+test "an item whose launch can't be recorded isn't launched" {
   with_tool(() => {
     write_file("j", "")
     leave_room(0)
@@ -209,7 +209,7 @@ test "a photo whose launch can't be recorded isn't launched" {
   })
 }
 
-test "a kill or a disk fault at any file operation launches no photo twice" {
+test "a kill or a disk fault at any file operation launches no item twice" {
   with_tool(() => {
     job_fails_at_once("b")
     command = "--journal j --max 1 list prepare"
@@ -233,14 +233,14 @@ test "a kill or a disk fault at any file operation launches no photo twice" {
   })
 }
 
-test "however runs end, only due photos are launched, and no state is made up" (seed: u64) {
+test "however runs end, only due items are launched, and no state is made up" (seed: u64) {
   var rng = random.new(seed)
   count = 12
   names = List.filled_by(count, number => "p{number}")
   with_tool(() => {
     write_journal(List.filled(count, State.waiting))
     for _ in 0..4 {
-      // Each photo's job succeeds, fails or is always refused, for the whole of this run.
+      // Each item's job succeeds, fails or is always refused, for the whole of this run.
       scripts = names.map(_ => Script {
         code: rng.below(2),
         runnable: rng.below(12) > 0,

@@ -40,7 +40,7 @@ test "a job gets its path as it's listed, or with ./ if that's needed" (choices:
   })
 }
 
-test "a file that's missing is launched with a warning, and an empty list is no error" {
+test "an item whose file is missing is launched with a warning, and an empty list is no error" {
   with_tool(() => {
     expect run_command("- prepare", input: "gone").stderr
       .contains("warning: counting no bytes for \"gone\": no such file or folder")

@@ -19,14 +19,14 @@ pub fn with_tool(scene: fn()) {
   })
 }
 
-// Lists a file of each size, named p0, p1 and so on.
-pub fn write_photos_of(sizes: [Int]) {
+// Lists the items p0, p1 and so on, and gives their files these sizes.
+pub fn write_items_of(sizes: [Int]) {
   names = List.filled_by(sizes.size, number => "p{number}")
   for number, name in names { write_file(name, "x".repeat(sizes[number])) }
   write_file("list", names.join("\n"))
 }
 
-pub fn write_photos(count: Size) { write_photos_of(List.filled(count, 1000)) }
+pub fn write_items(count: Size) { write_items_of(List.filled(count, 1000)) }
 
 // This is for every job that isn't given a time of its own.
 pub fn jobs_take(length: Duration, code: Int = 0) {
@@ -41,7 +41,7 @@ pub fn job_fails_at_once(name: Str, code: Int = 1) {
   Exec.register("prepare", Script { code }, [name])
 }
 
-// Has the next start of this photo's job refused.
+// Has the next start of this item's job refused.
 pub fn refuse_once(name: Str) {
   Exec.register_once("prepare", Script { runnable: false }, [name])
 }
@@ -52,7 +52,7 @@ pub fn launches() -> List<Text> { Exec.calls.map(words => words.join(" ")) }
 // FakeExec numbers its children in order, from here.
 pub const first_pid = 4_000_001
 
-// Has /proc show the jobs for photos `first` to `last` in this state, each having queued this long.
+// Has /proc show the jobs for items `first` to `last` in this state, each having queued this long.
 pub fn write_readings(first: Int, last: Int, state: Str, queued: Duration) {
   for number in first..=last {
     pid = first_pid + number
@@ -65,7 +65,7 @@ pub fn write_readings(first: Int, last: Int, state: Str, queued: Duration) {
 
 // Lists p0, p1 and so on, and gives them these states in the journal j.
 pub fn write_journal(earlier: [State]) {
-  write_photos(earlier.size)
+  write_items(earlier.size)
   var bytes = copy records.heading.bytes
   for number, state in earlier {
     if state is not :waiting { bytes.extend(records.encode("p{number}", state)) }
@@ -74,7 +74,7 @@ pub fn write_journal(earlier: [State]) {
   write_file("j", bytes)
 }
 
-// What the journal j says of each photo in the list, as in "succeeded failed waiting".
+// What the journal j says of each item in the list, as in "succeeded failed waiting".
 pub fn saved_states() -> Text {
   known = records.parse(scenarios.read_file_bytes("j") else []).states
   list = read_file("list") else panic("there's a list")

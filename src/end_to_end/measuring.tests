@@ -4,7 +4,7 @@ import sim
 import time
 import server/scenarios { remove_file, run_command }
 import ./machine {
-  is_plan, job_takes, jobs_take, log_of, planned_size, with_tool, write_photos, write_photos_of,
+  is_plan, job_takes, jobs_take, log_of, planned_size, with_tool, write_items, write_items_of,
 }
 import ./ticks { Span, TickedRun }
 
@@ -13,7 +13,7 @@ with scenarios
 test "each file counts for its own size" {
   with_tool(() => {
     // The first only opens the window.
-    write_photos_of([777, 0, 1, 39, 960, 7000, 72_000, 120_000, 200_000, 5, 5])
+    write_items_of([777, 0, 1, 39, 960, 7000, 72_000, 120_000, 200_000, 5, 5])
     expect log_of("--max 1 --window 8s").first_items(3) == [
       "baseline: 1 worker",
       "measured: 1 worker, 50.00 kB/s over 8 jobs, no scheduler readings",
@@ -24,7 +24,7 @@ test "each file counts for its own size" {
 
 test "a file that's missing counts as no bytes" {
   with_tool(() => {
-    write_photos(11)
+    write_items(11)
     remove_file("p4")
     expect log_of("--max 1 --window 8s")
       .has("measured: 1 worker, 875.00 B/s over 8 jobs, no scheduler readings")
@@ -33,7 +33,7 @@ test "a file that's missing counts as no bytes" {
 
 test "jobs that fail complete no bytes" {
   with_tool(() => {
-    write_photos(50)
+    write_items(50)
     jobs_take(1s, code: 1)
     expect run_command("--start 2 --window 1s list prepare").stderr
       .contains("discard: the trial of 3 workers, as a baseline completed no bytes")
@@ -43,7 +43,7 @@ test "jobs that fail complete no bytes" {
 test "jobs that outlast a measurement count if their files are large, and not if they've stalled" {
   (bytes, rate) = each((40_000, "40.00 kB/s"), (1000, "10.00 kB/s"))
   with_tool(() => {
-    write_photos_of(List.filled(3, bytes) + List.filled(57, 1000))
+    write_items_of(List.filled(3, bytes) + List.filled(57, 1000))
     jobs_take(100ms)
     for number in 0..3 { job_takes("p{number}", 4s) }
     expect log_of("--min 4 --max 4 --window 500ms")[1]
@@ -54,7 +54,7 @@ test "jobs that outlast a measurement count if their files are large, and not if
 test "a worker that stalls partway through a trial doesn't make the pool grow" {
   with_tool(() => {
     // p48 starts a second into the trial's window, and ends just after it.
-    write_photos(150)
+    write_items(150)
     job_takes("p48", 19500ms)
     log = log_of("--start 2 --window 20s")
     expect log[3].starts_with("measured: 3 workers, 2.10 kB/s over 41 jobs")
@@ -74,7 +74,7 @@ test "with any mix of jobs, a logged throughput is what the jobs got through" (s
     List.filled_by(count, _ => 10ms * if rng.below(20) == 0 { 1 + rng.below(40) } else { 1 })
   with_tool(() => {
     // At a kilobyte each, a rate in kB/s is a number of jobs a second.
-    write_photos(count)
+    write_items(count)
     for number, length in lengths { job_takes("p{number}", length) }
     log = run_command("--min {size} --max {size} --window {window} list prepare").stderr.lines()
     expect log[1].contains(" kB/s over ")
@@ -94,7 +94,7 @@ test "with any mix of jobs, a logged throughput is what the jobs got through" (s
 test "the last job of a larger pool isn't measured as the smaller one's work" {
   with_tool(() => {
     // The trial begins while p20 to p23 are running, and p23 is the last of them to end.
-    write_photos_of(List.filled(23, 1000) + [100_000] + List.filled(30, 1000))
+    write_items_of(List.filled(23, 1000) + [100_000] + List.filled(30, 1000))
     job_takes("p23", 1500ms)
     log = log_of("--start 4 --max 4 --window 4500ms")
     expect log[2] == "try: 3 workers in place of 4"
@@ -105,7 +105,7 @@ test "the last job of a larger pool isn't measured as the smaller one's work" {
 test "a slow job that's left from a trial doesn't lower the baseline after it" {
   with_tool(() => {
     // p48 starts a second into the trial's window, and outlasts it by five seconds.
-    write_photos(150)
+    write_items(150)
     job_takes("p48", 24s)
     log = log_of("--start 2 --window 20s")
     expect log[6].starts_with("keep: 2 workers")

@@ -4,9 +4,7 @@ import random
 import system
 import unix
 import server/scenarios { run_command, start_command, wait }
-import ./machine {
-  job_takes, launches, log_of, refuse_once, with_tool, without_times, write_photos,
-}
+import ./machine { job_takes, launches, log_of, refuse_once, with_tool, without_times, write_items }
 
 with scenarios
 
@@ -58,7 +56,7 @@ test "a refused start is tried again each time that a job ends, and not before" 
 test "a refusal ends a trial of a larger pool, and not the run" {
   with_tool(() => {
     // The trial begins by launching p10, p11 and p12.
-    write_photos(16)
+    write_items(16)
     refuse_once("p12")
     expect log_of("--start 2 --window 4s")[2..] == [
       "try: 3 workers in place of 2",
@@ -73,7 +71,7 @@ test "a refusal ends a trial of a larger pool, and not the run" {
 
 test "refusals are logged once between measurements, and don't end a smaller pool's trial" {
   with_tool(() => {
-    write_photos(48)
+    write_items(48)
     for name in ["p3", "p6", "p27", "p31"] { refuse_once(name) }
     expect log_of("--start 4 --max 4 --window 4s").map(line => copy line.cut(':').0)
       == ["baseline", "warning", "measured", "try", "warning", "measured", "return", "done"]
@@ -101,7 +99,7 @@ fn check_run_with_refusals(seed: u64) {
   refusals = List.filled_by(count, _ => if rng.below(8) == 0 { 1 + rng.below(3) } else { 0 })
   (start, signal_after) = (1 + rng.below(6), 1ms * (50 + rng.below(1000)))
   with_tool(() => {
-    write_photos(count)
+    write_items(count)
     for number, length in lengths {
       job_takes("p{number}", length)
       for _ in 0..refusals[number] { refuse_once("p{number}") }
@@ -126,7 +124,7 @@ fn check_run_with_refusals(seed: u64) {
   })
 }
 
-test "whatever is refused, photos before the resume line start once, and no others" (seed: u64) {
+test "whatever is refused, items before the resume line start once, and no others" (seed: u64) {
   check_run_with_refusals(seed)
 }
 

@@ -2,14 +2,14 @@
 import sim
 import server/scenarios { start_command, wait, write_file }
 import ./machine {
-  first_pid, job_takes, jobs_take, log_of, with_tool, without_times, write_photos, write_readings,
+  first_pid, job_takes, jobs_take, log_of, with_tool, without_times, write_items, write_readings,
 }
 
 with scenarios
 
 test "a measurement has the scheduler's readings from its own window, and no others" {
   with_tool(() => {
-    write_photos(20)
+    write_items(20)
     write_readings(0, 0, "S", 900ms)
     write_readings(1, 8, "D", 100ms)
     write_readings(9, 9, "D", 900ms)
@@ -24,7 +24,7 @@ test "a measurement has the scheduler's readings from its own window, and no oth
 test "a measurement that waited for a slow job has no readings from that wait" {
   with_tool(() => {
     // The trial is planned at 1s, and p0 is slow at 5.25s. By then the jobs up to p94 have ended.
-    write_photos(130)
+    write_items(130)
     write_readings(11, 94, "D", 0s)
     write_readings(95, 129, "S", 0s)
     jobs_take(100ms)
@@ -40,7 +40,7 @@ test "a measurement that waited for a slow job has no readings from that wait" {
 
 test "readings that can't be had are warned of once, and the run goes on without them" {
   with_tool(() => {
-    write_photos(11)
+    write_items(11)
     for number in 0..11 { write_file("/proc/{first_pid + number}/task/odd/stat", "") }
     log = log_of("--max 1 --window 8s")
     expect log.filter(line => line.starts_with("warning")) == [
@@ -64,7 +64,7 @@ fn log_with_slow_sample(options: Str, delay: Duration, length: Duration) -> List
 
 test "a sample that's held up doesn't let a crowded pool grow" {
   with_tool(() => {
-    write_photos(11)
+    write_items(11)
     write_readings(0, 10, "R", 900ms)
     log = log_with_slow_sample("--start 1 --window 8s", 0s, 500ms)
     expect log[2] == "hold: 1 worker, as the processors are too crowded to try more"
@@ -74,7 +74,7 @@ test "a sample that's held up doesn't let a crowded pool grow" {
 test "every measurement has readings, whenever a sample is held up and for however long" {
   (delay, length) = (100ms * each(0, 9, 10, 11, 49, 50, 89, 95), each(100ms, 1s, 20s))
   with_tool(() => {
-    write_photos(20)
+    write_items(20)
     write_readings(0, 19, "R", 900ms)
     log = log_with_slow_sample("--max 1 --window 8s", delay, length)
     expect log.count(line => line.starts_with("measured")) == 2
@@ -87,7 +87,7 @@ test "a sample is followed by a pause that holds sampling to about 2% of the tim
   length = each(10ms, 150ms, 1270ms)
   sim.set_max_delay(0ms)
   with_tool(() => {
-    write_photos(1)
+    write_items(1)
     write_readings(0, 0, "S", 0s)
     jobs_take(length * 60)
     scenarios.set_disk_fault(:stalled("/proc"))

@@ -1,10 +1,10 @@
-// --show, which prints the photos that the journal has in one state.
+// --show, which prints the items that the journal has in one state.
 import server/scenarios { CommandResult, read_file, run_command, start_command, wait, write_file }
 import ./machine { launches, saved_states, with_tool, write_journal }
 
 with scenarios
 
-test "--show prints the list's photos in a state, once each and in its order" {
+test "--show prints the list's items in a state, once each and in its order" {
   (state, stdout) =
     each(("succeeded", "p3\np0\n"), ("failed", "p1\n"), ("unfinished", ""), ("waiting", "-x\n"))
   with_tool(() => {

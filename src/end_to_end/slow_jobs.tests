@@ -4,7 +4,7 @@ import sim
 import server/scenarios { start_command, wait }
 import ./machine {
   first_pid, job_takes, jobs_take, kept_size, launches, log_of, planned_size, with_tool,
-  without_times, write_photos,
+  without_times, write_items,
 }
 import ./ticks { TickedRun }
 
@@ -12,7 +12,7 @@ with scenarios
 
 test "a hung job that holds up the queue is named, and left alone" {
   with_tool(() => {
-    write_photos(6)
+    write_items(6)
     job_takes("p4", 20s)
     expect log_of("--start 1 --window 200ms") == [
       "baseline: 1 worker",
@@ -47,7 +47,7 @@ test "just the jobs that last ten windows are logged as slow, once and on time" 
 
 test "a stuck job that fills a smaller pool doesn't hold up the queue, and isn't killed" {
   with_tool(() => {
-    write_photos(30)
+    write_items(30)
     jobs_take(50ms)
     job_takes("p0", 20s)
     process = start_command("--start 2 --max 2 --window 100ms list prepare")
@@ -60,7 +60,7 @@ test "a stuck job that fills a smaller pool doesn't hold up the queue, and isn't
 test "a hung job idles the other worker only until it's slow, and trials resume once it ends" {
   sim.set_max_delay(0ms)
   with_tool(() => {
-    write_photos(150)
+    write_items(150)
     jobs_take(10ms)
     job_takes("p0", 2s)
     process = start_command("--max 2 --window 100ms list prepare")

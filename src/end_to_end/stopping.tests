@@ -4,7 +4,7 @@ import random
 import unix
 import server/scenarios { main_host, start_command, wait }
 import ./machine {
-  jobs_take, launches, refuse_once, send, with_tool, without_times, write_photos, write_readings,
+  jobs_take, launches, refuse_once, send, with_tool, without_times, write_items, write_readings,
 }
 
 with scenarios
@@ -23,7 +23,7 @@ test "a signal lets the running jobs finish, and says where to resume" {
 
 test "nothing is measured or decided once the run is stopping" {
   with_tool(() => {
-    write_photos(20)
+    write_items(20)
     process = start_command("--start 2 --window 3s list prepare")
     wait(4500ms)
     process.signal(:term)
@@ -84,7 +84,7 @@ test "a second signal ends the running jobs, unless it's a hangup or comes with 
 
 test "a second hangup changes nothing in the log" {
   with_tool(() => {
-    write_photos(5)
+    write_items(5)
     jobs_take(2s)
     process = start_command("--start 2 list prepare")
     send(process, [:hup, :hup], 800ms)

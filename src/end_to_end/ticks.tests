@@ -2,7 +2,7 @@
 // start and end on the ticks, and a test looks at the run halfway between them.
 import sim
 import server/scenarios { HostProcess, start_command, wait }
-import ./machine { job_takes, without_times, write_photos }
+import ./machine { job_takes, without_times, write_items }
 
 with scenarios
 
@@ -31,7 +31,7 @@ pub fn TickedRun.start(
   take codes: List<Int> = [],
 ) -> TickedRun {
   sim.set_max_delay(0ms)  // Jobs only keep to the ticks if launching takes no time.
-  write_photos(lengths.size)
+  write_items(lengths.size)
   codes.grow_to(lengths.size, 0)
   for number, length in lengths { job_takes("p{number}", tick * length, codes[number]) }
   process = start_command("{options} list prepare")

@@ -4,7 +4,7 @@ import sim
 import server/scenarios { run_command, start_command, wait }
 import ./machine {
   is_plan, job_takes, jobs_take, launches, log_of, planned_size, send, with_tool, without_times,
-  write_photos, write_photos_of, write_readings,
+  write_items, write_items_of, write_readings,
 }
 import ./ticks { TickedRun }
 
@@ -13,7 +13,7 @@ with scenarios
 test "the pool grows while that helps, and each decision is logged" {
   sim.set_max_delay(0ms)  // The rates below are exact only if launching takes no time.
   with_tool(() => {
-    write_photos(100)
+    write_items(100)
     result = run_command("--start 2 --max 3 --window 4s list prepare")
     expect without_times(result.stderr).first_items(14) == [
       "baseline: 2 workers",
@@ -40,7 +40,7 @@ test "the pool grows while that helps, and each decision is logged" {
 // as it was just before the job began.
 fn first_decisions(options: Str, job_length: fn([Text]) -> Duration) -> List<Text> {
   sim.set_max_delay(0ms)
-  write_photos(400)
+  write_items(400)
   jobs_take(100ms)
   process = start_command("{options} --max 3 --window 500ms list prepare")
   var log = List<Text>()
@@ -98,7 +98,7 @@ test "--tolerance decides whether a smaller pool is near enough" {
     ("--tolerance 33 --drift 99", "grow: 3 workers at 3.00 kB/s"),
   )
   with_tool(() => {
-    write_photos(40)
+    write_items(40)
     expect log_of("{options} --start 2 --window 4s")[6]
       == "{verdict}, the fewest near the best (3 at 3.00 kB/s)"
   })
@@ -111,7 +111,7 @@ test "--drift decides whether the baselines agree" {
   )
   with_tool(() => {
     // The first 25 last until the trial has been measured.
-    write_photos_of(List.filled(25, 1000) + List.filled(15, 800))
+    write_items_of(List.filled(25, 1000) + List.filled(15, 800))
     log = log_of("{options} --start 2 --window 4s")
     expect log[5].starts_with("measured: 2 workers, 1.60 kB/s") and log[6].starts_with(verdict)
   })
@@ -123,7 +123,7 @@ test "--max-queueing decides whether a larger pool is tried" {
     (29, "hold: 1 worker, as the processors are too crowded to try more"),
   )
   with_tool(() => {
-    write_photos(11)
+    write_items(11)
     write_readings(0, 10, "R", 300ms)
     expect log_of("--max-queueing {limit} --start 1 --window 8s")[2] == plan
   })
@@ -133,7 +133,7 @@ test "nothing is measured or decided once the queue is empty" {
   // The first window would close as the tenth job ends.
   (count, logged) = each((10, 1), (11, 3))
   with_tool(() => {
-    write_photos(count)
+    write_items(count)
     decisions: List<Text> = [
       "baseline: 2 workers",
       "measured: 2 workers, 2.00 kB/s over 8 jobs, no scheduler readings",
@@ -148,7 +148,7 @@ test "late in a run, a trial still has ten times as long as its baseline, and no
   (stuck, is_abandoned) = each((3200ms, false), (3300ms, true))
   with_tool(() => {
     // Each baseline takes 400ms. The eleventh trial is p201 and eight quick jobs, after 14s.
-    write_photos(230)
+    write_items(230)
     jobs_take(100ms)
     job_takes("p201", stuck)
     log = log_of("--start 2 --max 2 --window 400ms")
@@ -161,7 +161,7 @@ test "late in a run, a trial still has ten times as long as its baseline, and no
 test "a failing trial is abandoned at once, and its size is a bound for 100 measurements" {
   with_tool(() => {
     // A measurement takes nine jobs. The eighth failure would also have completed the trial's.
-    write_photos(920)
+    write_items(920)
     jobs_take(1ms)
     for number in 10..18 { job_takes("p{number}", 1ms, code: 1) }
     log = log_of("--start 1 --window 1ms").filter(line => not line.starts_with("failed"))
@@ -176,7 +176,7 @@ test "a failing trial is abandoned at once, and its size is a bound for 100 meas
   })
 }
 
-test "whatever limit the jobs share, and through any caps, trials cost few photos" (seed: u64) {
+test "whatever limit the jobs share, and through any caps, trials cost few items" (seed: u64) {
   var rng = random.new(seed)
   (count, licenses) = (120, 1 + rng.below(3))
   with_tool(() => {

@@ -24,7 +24,7 @@ fn Runner.handle_signal(edit self, signal: unix.SignalKind, now: MonotonicTime) 
   // No signal makes the pool larger.
   claim @tuner.size() <= (old @tuner).size()
 
-  // The cap is set or lifted exactly when the user asks while there are photos to launch.
+  // The cap is set or lifted exactly when the user asks while there are items to launch.
   claim if (old self).is_launching() and signal is :usr1 {
     @tuner.size() == max(old @tuner.kept / 2, @tuner.policy.min)
       and @tuner.cap == @tuner.size()
