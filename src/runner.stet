@@ -8,7 +8,7 @@ import tasks
 import unix
 import ./jobs { Job, Jobs, Outcome, Recipe }
 import ./journal { Journal }
-import ./meter { Meter }
+import ./meter { Ending, Meter }
 import ./pool { Pool, Workers }
 import ./queue { Item }
 import ./report { log }

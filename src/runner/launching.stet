@@ -125,10 +125,10 @@ fn Runner.finish_ended(edit self, now: MonotonicTime) {
 fn Runner.finish(edit self, job: Job, outcome: Outcome, now: MonotonicTime) {
   // The meter hears of each job once, with its whole time, and its bytes only if it succeeded.
   claim Meter.record.calls.size == 1
-  claim before Meter.record(_, started, ended, ending) {
+  claim before Meter.record(_, started, ended, told) {
     started == job.started
       and ended == now
-      and if outcome is :succeeded { ending == :succeeded(job.bytes) } else { ending is :failed }
+      and if outcome is :succeeded { told == :succeeded(job.bytes) } else { told is :failed }
   }
 
   // The journal hears of it too, and is told that it succeeded or failed only if it did.
@@ -150,11 +150,8 @@ fn Runner.finish(edit self, job: Job, outcome: Outcome, now: MonotonicTime) {
   @pool.finish()
   @is_refused = false
   @stop_waiting_for(job, now)
-  @meter.record(
-    job.started,
-    now,
-    if outcome is :succeeded { :succeeded(job.bytes) } else { :failed },
-  )
+  ending: Ending = if outcome is :succeeded { :succeeded(job.bytes) } else { :failed }
+  @meter.record(job.started, now, ending)
   match outcome {
     :succeeded => @summary.succeeded += 1
     :failed(how) | :unknown(how) => {
